@@ -1,0 +1,18 @@
+# Notes
+
+## Open questions
+SPEC.md is a short brief. These are the readings chosen, for the owner to confirm.
+
+- **Who may see a variety?** The brief names only the scorer's role. Someone has to sow the field, so there's a second role, the manager, who is told the variety. A role that anyone could claim would end the blinding, so each role has a key.
+- **Should leftover ground hold an incomplete block?** It doesn't. Every block is complete, and ground that's left over isn't planted.
+- **How far is "away"?** A tall and a short variety never share a side or a corner. Medium varieties may grow beside either.
+- **What's a walking direction?** Forward or backward along one serpentine route, and not a compass point.
+- **Who knows the growth stage?** The brief's request has no stage, so it comes from the trial's calendar. Crops run early and late, so a request may name another stage.
+
+## Rules that must always hold
+1. Every variety appears exactly once in each block.
+2. Nothing is planted on unusable ground, and no plot is planted twice.
+3. No tall variety grows next to a short one.
+4. Following the next-plot answers takes me to every planted plot once, in either direction.
+5. As a scorer, I'm never told a variety's name, or given a label that links its plots across blocks.
+6. The layout I sowed is the layout I score: a restart never moves a variety.
