@@ -1,0 +1,76 @@
+// plotguide --listen HOST:PORT TRIAL...
+//
+// Loads each trial's file, and then answers handhelds over UDP until it's told to stop.
+import cli
+import net
+import serving
+import settings
+import tasks
+import server/config
+import ./design { Design }
+import ./field
+import ./office { Office }
+import ./route { Route }
+
+const max_request_size = 512
+
+// Tells handhelds which plot of a crop trial comes next.
+data Options {
+  listen: net.Address,     // where handhelds send their requests
+  trials: List<cli.File>,  // each trial's JSON file
+}
+
+Options is cli.Cli { trials as "TRIAL" }
+
+data Datagram { sender: net.Peer, bytes: List<u8> }
+
+fn load_trials(files: [cli.File]) -> Map<Text, Route> {
+  if files.is_empty() { fail config.exit_error(2, "name at least one trial's file") }
+  var trials = Map<Text, Route>()
+  for file in files {
+    given = settings.json_file<Design>(file.path())
+    if trials.has(given.name) {
+      fail config.exit_error(2, "two trials are named {given.name}")
+    }
+
+    trials[given.name] = Route(field.path(given.field))
+  }
+
+  trials
+}
+
+fn next_datagram(socket: net.Socket) -> tasks.Next<Datagram> {
+  var bytes = List<u8>()
+  match Udp.receive(socket, edit bytes, max_request_size) {
+    :ok(_, sender) => :ok(Datagram { sender, bytes })
+    :refused | :timed_out => :not_yet
+    :closed | :canceled | :malformed => :done
+  }
+}
+
+// Returns true if it was canceled, and false if the socket failed.
+fn serve(socket: net.Socket, served: Office) -> Bool {
+  tasks.workers<Datagram>(
+    limits: tasks.request_limits,
+    () => next_datagram(socket),
+    datagram => {
+      reply = served.respond(datagram.bytes) else return
+
+      // A handheld asks again if its reply is lost.
+      _ = Udp.reply(socket, datagram.sender, reply)
+    },
+  )
+  tasks.is_canceled()
+}
+
+// The exit code is 2 for a bad option, setting or trial, and 1 for any other failure.
+fn main() {
+  Options { listen: address, trials } = cli.read<Options>("plotguide")
+  served = Office { trials: load_trials(trials) }
+  _serving = serving.begin()
+  socket = net.listen_udp(address.host, address.port)
+  Console.line("listening on {address}")
+  was_told_to_stop =
+    tasks.cancel_when(() => serve(socket, served), () => { _ = Signal.wait_for_term() })
+  if not was_told_to_stop { fail config.exit_error(1, "the socket failed") }
+}

@@ -1,0 +1,50 @@
+// The text of requests and replies. Each is one line in one datagram.
+import ./field { Plot }
+import ./route { Direction }
+
+// `from` is none at the start of a walk.
+pub data Request { trial: Text, from: Plot?, direction: Direction }
+
+pub table Refusal | code: Str {
+  bad_request     | "bad-request"
+  unknown_trial   | "unknown-trial"
+  not_planted     | "not-planted"
+}
+
+pub type Reply = plot(Plot) | end | refused(Refusal)
+
+// The id comes back in the reply, so that a handheld can tell it from a late or repeated one.
+pub data Envelope { id: u32, request: Request? }
+
+// Returns none unless the datagram begins with "NEXT" and an id. Nothing else gets a reply, or two
+// servers could keep answering each other's errors.
+pub fn parse(datagram: [u8]) -> Envelope? {
+  words = (try datagram.utf8()).words().list()
+  ["NEXT", id, ..] = words[..] else return none
+  Envelope { id: try u32.of(try id.parse_digits(10)), request: parse_request(words[2..]) }
+}
+
+fn parse_request(words: [Str]) -> Request? {
+  [trial, from, direction] = words else return none
+  Request {
+    trial,
+    from: if from == "start" { none } else { try parse_plot(from) },
+    direction: try Direction.from_name(direction),
+  }
+}
+
+fn parse_plot(word: Str) -> Plot? {
+  (row, column) = word.cut(',')
+  Plot {
+    row: try Size.of(try row.parse_digits(10)),
+    column: try Size.of(try (try column).parse_digits(10)),
+  }
+}
+
+pub fn Reply.line(self, id: u32) -> Text {
+  match self {
+    :plot(plot) => "PLOT {id} plot={plot.row},{plot.column}\n"
+    :end => "END {id}\n"
+    :refused(refusal) => "ERROR {id} {refusal.code}\n"
+  }
+}

@@ -1,0 +1,32 @@
+test "a request is read with or without a line ending" {
+  ending = each("", "\n", "\r\n")
+  request = Request { trial: "wheat", from: Plot { row: 2, column: 13 }, direction: :backward }
+  expect parse("NEXT 7 wheat 2,13 backward{ending}") == Envelope { id: 7, request }
+}
+
+test "a malformed request keeps its id" {
+  rest = each(
+    "",
+    "wheat start",
+    "wheat start north",
+    "wheat 1 forward",
+    "wheat 1, forward",
+    "wheat 1,2,3 forward",
+    "wheat -1,2 forward",
+    "wheat 1,99999999999999999999 forward",
+  )
+  expect parse("NEXT 7 {rest}") == Envelope { id: 7, request: none }
+}
+
+test "a datagram with no id isn't a request" {
+  expect parse(each("", "NEXT", "NEXT x", "NEXT 4294967296", "END 7", "next 7")) is none
+}
+
+test "no reply is taken for a request" (reply: Reply, id: u32) {
+  expect parse(reply.line(id)) is none
+}
+
+test "no datagram makes the parser panic" (bytes: List<u8>) {
+  _ = parse(bytes)
+  _ = parse(concat(["NEXT 1 wheat ", bytes]))
+}
