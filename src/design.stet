@@ -1,5 +1,6 @@
 // A trial's design, as its file gives it.
 import json { Json }
+import unicode
 import ./field { Row }
 
 // A name that goes in a request or a reply as one word.
@@ -9,4 +10,32 @@ pub type Word = Text
 
 fn is_word_byte(byte: u8) -> Bool { byte.is_letter() or byte.is_digit() or byte is '-' | '_' }
 
-pub data Design is Json { name: Word, field: List<Row> }
+// Anyone who guessed the seed could work out the whole layout.
+pub type Seed = Text where it.size >= 16, "must have at least 16 characters"
+
+pub type Variety = Text
+  where 1 <= it.size <= 100 and is_one_line(it),
+    "must be 1 to 100 bytes on one line, with no space at either end"
+
+fn is_one_line(name: Str) -> Bool {
+  name == unicode.trim(name) and not name.chars.any(char => char.is_unsafe_to_print())
+}
+
+pub data Entry { name: Variety }
+
+pub type Entries = List<Entry>
+  where not it.is_empty(), "can't be empty", has_distinct_names(it), "names a variety twice"
+
+fn has_distinct_names(entries: [Entry]) -> Bool {
+  Set.of(entries.map(entry => unicode.name_key(entry.name))).size == entries.size
+}
+
+pub type BlockCount = Int where it >= 1
+
+pub data Design is Json {
+  name: Word,
+  seed: Seed,
+  entries: Entries,
+  field: List<Row>,
+  blocks: BlockCount? = none,  // as many as fit, if it's left out
+}

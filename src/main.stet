@@ -8,7 +8,7 @@ import settings
 import tasks
 import server/config
 import ./design { Design }
-import ./field
+import ./layout
 import ./office { Office }
 import ./route { Route }
 
@@ -33,7 +33,11 @@ fn load_trials(files: [cli.File]) -> Map<Text, Route> {
       fail config.exit_error(2, "two trials are named {given.name}")
     }
 
-    trials[given.name] = Route(field.path(given.field))
+    laid_out = layout.derive(given) catch problem {
+      fail config.exit_error(2, "{given.name}: {problem}")
+    }
+
+    trials[given.name] = Route(laid_out.plantings.map(planting => planting.plot))
   }
 
   trials

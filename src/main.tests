@@ -6,6 +6,8 @@ with scenarios
 const wheat = `
   {
     "name": "wheat",
+    "seed": "c0ffee00c0ffee00",
+    "entries": [{"name": "Alder"}, {"name": "Birch Gold"}],
     "field": ["..#", "..."]
   }
   `
@@ -42,8 +44,8 @@ test "a handheld is told the next plot, and when its walk is over" {
   with_server(() => {
     expect ask("NEXT 1 wheat start forward") == "PLOT 1 plot=1,1\n"
     expect ask("NEXT 2 wheat 1,2 forward") == "PLOT 2 plot=2,3\n"
-    expect ask("NEXT 3 wheat 2,1 forward") == "END 3\n"
-    expect ask("NEXT 4 wheat start backward") == "PLOT 4 plot=2,1\n"
+    expect ask("NEXT 3 wheat 2,2 forward") == "END 3\n"
+    expect ask("NEXT 4 wheat start backward") == "PLOT 4 plot=2,2\n"
   })
 }
 
@@ -52,6 +54,7 @@ test "a request that can't be answered is told why" {
     expect ask("NEXT 1 wheat start north") == "ERROR 1 bad-request\n"
     expect ask("NEXT 2 barley start forward") == "ERROR 2 unknown-trial\n"
     expect ask("NEXT 3 wheat 1,3 forward") == "ERROR 3 not-planted\n"
+    expect ask("NEXT 4 wheat 2,1 forward") == "ERROR 4 not-planted\n"
   })
 }
 
@@ -67,6 +70,10 @@ test "the server doesn't start without sound trials" {
   expect refusal_of(wheat, files: "").contains("at least one trial")
   expect refusal_of(wheat, files: "trial.json trial.json").contains("two trials are named wheat")
   expect refusal_of(wheat.replace("#", "x")).contains("field: may hold only")
+  expect refusal_of(wheat.replace("c0ffee00c0ffee00", "42")).contains("at least 16 characters")
+  expect refusal_of(wheat.replace("Birch Gold", "ALDER")).contains("names a variety twice")
+  expect refusal_of(wheat.replace("Birch Gold", `Birch\nGold`)).contains("on one line")
+  expect refusal_of(wheat.replace(`"field"`, `"blocks": 3, "field"`)).contains("room for only 2")
 }
 
 test "the server stops cleanly when it's told to" {
