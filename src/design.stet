@@ -21,7 +21,13 @@ fn is_one_line(name: Str) -> Bool {
   name == unicode.trim(name) and not name.chars.any(char => char.is_unsafe_to_print())
 }
 
-pub data Entry { name: Variety }
+pub type Height = short | medium | tall
+
+pub fn Height.clashes_with(self, other: Height) -> Bool {
+  (self, other) is (:tall, :short) | (:short, :tall)
+}
+
+pub data Entry { name: Variety, height: Height }
 
 pub type Entries = List<Entry>
   where not it.is_empty(), "can't be empty", has_distinct_names(it), "names a variety twice"

@@ -1,9 +1,9 @@
-const entries: List<Entry> = [Entry { name: "A" }, Entry { name: "B" }, Entry { name: "C" }]
+const entries: List<Entry> = ["A", "B", "C"].map(name => Entry { name, height: :medium })
 
 fn orders(seed: Str, block_count: Size) -> List<Text> {
-  blocks(seed, entries, block_count)
+  blocks(seed, entries, block_count, gaps: 0)
     .chunks(entries.size)
-    .map(block => block.map(slot => entries[slot.entry].name[..]).join(""))
+    .map(block => block.map(slot => entries[slot.entry else panic("a gap")].name[..]).join(""))
 }
 
 // Each count has a mean of 200 and a standard deviation of 13.

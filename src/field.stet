@@ -3,6 +3,32 @@
 // Rows count from 1 at the top of the outline, and columns from 1 at its left.
 pub data Plot { row: Size, column: Size }
 
+// Says that two plots share a side or a corner.
+pub spec fn touch(a: Plot, b: Plot) -> Bool {
+  a != b and -1 <= a.row - b.row <= 1 and -1 <= a.column - b.column <= 1
+}
+
+pub fn Plot.neighbors(self) -> List<Plot> {
+  claim every other: Plot { result.has(other) == touch(self, other) }
+
+  var found = List<Plot>()
+  for row in max(@row - 1, 0)..@row + 2 {
+    invariant every other: Plot { found.has(other) == (touch(self, other) and other.row < row) }
+
+    for column in max(@column - 1, 0)..@column + 2 {
+      invariant every other: Plot {
+        is_passed = other.row < row or (other.row == row and other.column < column)
+        found.has(other) == (touch(self, other) and is_passed)
+      }
+
+      plot = Plot { row, column }
+      if plot != self { found.push(plot) }
+    }
+  }
+
+  found
+}
+
 // Each character is a plot: "." is usable, and "#" or a space isn't. Rows may differ in length.
 pub type Row = Text
   where it.bytes.all(mark => mark is '.' | '#' | ' '), "may hold only '.', '#' and spaces"

@@ -1,7 +1,8 @@
 // Which variety grows in which plot.
-import ./design { Design }
+import ./design { Design, Entry, Height }
 import ./draw { Slot }
 import ./field { Plot }
+import ./spacing
 
 // Blocks count from 0, and `entry` is an index into the design's entries.
 pub data Planting { plot: Plot, block: Size, entry: Size }
@@ -22,34 +23,91 @@ pub type Layout {
   // Nothing is planted on unusable ground, and no plot is planted twice.
   claim every planting in @plantings { field.is_usable(@design.field, planting.plot) }
   claim @plantings.all_distinct(planting => planting.plot)
+  // No tall variety shares a side or a corner with a short one.
+  claim is_spaced(@plantings, @design.entries)
+
+spec fn is_spaced(plantings: [Planting], entries: [Entry]) -> Bool {
+  every a in plantings {
+    every b in plantings {
+      if entries.get(a.entry)?.height == :tall and entries.get(b.entry)?.height == :short {
+        not field.touch(a.plot, b.plot)
+      }
+    }
+  }
+}
 
 spec fn times_planted(plantings: [Planting], block: Int, entry: Int) -> Int {
   plantings.count(planting => planting.block == block and planting.entry == entry)
 }
 
-pub type Problem = too_small(blocks_that_fit: Size)
+pub type Problem = too_small(blocks_that_fit: Size) | too_crowded
 
 pub Problem is Shown {
   fn text(self) -> LogLine {
     match self {
       :too_small(0) => "the field has fewer usable plots than there are entries"
       :too_small(count) => "the field has room for only {count} of the blocks"
+      :too_crowded =>
+        "found no way to keep tall varieties from short ones: try fewer blocks or more ground"
     }
   }
 }
 
+// Tries blocks with no gaps first, and then with more and more, until one try has no clash.
 pub fn derive(design: Design) -> Layout fails Problem {
   claim if succeeds { result.design == design }
 
   path = field.path(design.field)
-  blocks_that_fit = path.size / design.entries.size
-  if blocks_that_fit < (design.blocks else 1) { fail :too_small(blocks_that_fit) }
-  block_count = design.blocks else blocks_that_fit
-  slots = draw.blocks(design.seed, design.entries, block_count)
-  Layout { design, block_count, plantings: plant(slots, path) }
+  fewest_blocks = design.blocks else 1
+  max_gaps = path.size / fewest_blocks - design.entries.size
+  if max_gaps < 0 { fail :too_small(path.size / design.entries.size) }
+
+  var gaps = 0
+  loop {
+    block_size = design.entries.size + gaps
+    block_count = design.blocks else (path.size / block_size)
+    var slots = draw.blocks(design.seed, design.entries, block_count, gaps)
+    spacing.separate(edit slots, design.entries, path, block_size, draw.lot(design.seed, "spacing"))
+    plantings = plant(slots, path)
+    if has_no_clash(plantings, design.entries) { return Layout { design, block_count, plantings } }
+    if gaps == max_gaps { fail :too_crowded }
+    gaps = min(gaps + 1 + gaps / 4, max_gaps)
+  }
 }
 
-// Puts each slot on the plot at the same position of the path.
+fn has_no_clash(plantings: [Planting], entries: [Entry]) -> Bool {
+  claim result == is_spaced(plantings, entries)
+
+  var tall_plots = Set<Plot>()
+  for planting in plantings {
+    if entries[planting.entry].height is :tall { tall_plots.add(planting.plot) }
+  }
+
+  prove every planting in plantings {
+    if entries.get(planting.entry)?.height == :tall { tall_plots.has(planting.plot) }
+  }
+
+  prove every plot in tall_plots {
+    any planting in plantings {
+      planting.plot == plot and entries.get(planting.entry)?.height == :tall
+    }
+  }
+
+  for at, planting in plantings {
+    invariant every done in plantings[..at] {
+      if entries.get(done.entry)?.height == :short {
+        every plot in tall_plots { not field.touch(plot, done.plot) }
+      }
+    }
+
+    if entries[planting.entry].height is not :short { continue }
+    if planting.plot.neighbors().any(plot => tall_plots.has(plot)) { return false }
+  }
+
+  true
+}
+
+// Puts each slot but a gap on the plot at the same position of the path.
 fn plant(slots: [Slot], path: [Plot]) -> List<Planting> {
   proved require path.all_distinct(plot => plot)
   claim every block: Size, entry: Size {
@@ -61,7 +119,8 @@ fn plant(slots: [Slot], path: [Plot]) -> List<Planting> {
 
   var plantings = List<Planting>()
   for at, slot in slots {
-    plantings.push(Planting { plot: path[at], block: slot.block, entry: slot.entry })
+    entry = slot.entry else continue
+    plantings.push(Planting { plot: path[at], block: slot.block, entry })
   }
 
   plantings

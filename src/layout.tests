@@ -1,12 +1,18 @@
-import ./design { Entry }
 import ./field { Row }
 
-// Each letter is an entry.
+table height_of(letter: Char) -> Height {
+  'T'..='Z' => :tall
+  'a'..='z' => :short
+  else      => :medium
+}
+
+// Each letter is an entry. T to Z are tall, the other capitals medium, and small letters short.
 fn design_of(letters: Str, rows: [Row], blocks: Size? = none) -> Design {
   Design {
     name: "test",
     seed: "0123456789abcdef",
-    entries: letters.char_list().map(letter => Entry { name: "{letter}" }),
+    entries: letters.char_list()
+      .map(letter => Entry { name: "{letter}", height: height_of(letter) }),
     field: copy rows,
     blocks,
   }
@@ -46,4 +52,69 @@ test "a field that's too small is refused" {
   expect derive(design_of("ABC", ["..#"])) fails :too_small(0)
   expect derive(design_of("A", [])) fails :too_small(0)
   expect derive(design_of("AB", ["....."], blocks: 3)) fails :too_small(2)
+}
+
+test "a seed always gives the same layout when heights have to be kept apart" {
+  expect map_of(design_of("TUMNab", ["......", "..#....", "......", "......"]))
+    == ["TNUMba", "UT#NMba", "TUMbaN", "UTMbaN"]
+  expect map_of(design_of("TUab", ["......", "......", "......"], blocks: 3))
+    == ["ab..UT", "ab.U.T", "ab.T.U"]
+}
+
+test "a medium variety is put between a tall and a short one, with no gap" {
+  expect map_of(design_of("TMa", ["...."]))[0] is "TMa." | "aMT."
+}
+
+test "a gap is left when there's no medium variety" {
+  expect map_of(design_of("Ta", ["...."]))[0] is "T.a." | "a.T."
+}
+
+test "unusable ground keeps a tall and a short variety apart" {
+  expect map_of(design_of("Ta", [".#."]))[0] is "T#a" | "a#T"
+}
+
+test "a field is refused if tall and short would have to touch, even at a corner" {
+  expect derive(design_of("Ta", [".."])) fails :too_crowded
+  expect derive(design_of("Ta", [".#", "#."])) fails :too_crowded
+}
+
+test "blocks that were asked for aren't given up for gaps" {
+  expect derive(design_of("Ta", ["...."], blocks: 2)) fails :too_crowded
+  expect derive(design_of("Ta", ["...."])).block_count == 1
+}
+
+test "a tight field is filled when its only medium variety has to run down one column" {
+  design = design_of("TUVWXMabcdef", List.filled(4, Row("............")), blocks: 4)
+  expect derive(Design { ..design, seed: "0123456789abcdef{each(0..20)}" }).plantings.size == 48
+}
+
+// Says whether any order of the letters fits one row, by trying them all.
+fn fits_in_a_row(letters: Str, previous: Height = :medium) -> Bool {
+  if letters.is_empty() { return true }
+  letters.char_list().any(letter => {
+    height = height_of(letter)
+    is_clash = height != previous and height != :medium and previous != :medium
+    not is_clash and fits_in_a_row(letters.replace("{letter}", ""), height)
+  })
+}
+
+test "the search fills a short row whenever some order fits it" {
+  set_time_limit(120s)
+  letters = "TUV"[..each(1..4)] + "MN"[..each(0..3)] + "abc"[..each(0..4)]
+  design = design_of(letters, [".".repeat(letters.size)])
+  if fits_in_a_row(letters) {
+    expect derive(design).plantings.size == letters.size
+  } else {
+    expect derive(design) fails :too_crowded
+  }
+}
+
+// Each count has a mean of 150 and a standard deviation of 11.
+test "no variety is favored for a plot over another of its height, or by being tall or short" {
+  design = design_of("TUMab", ["....."])
+  firsts = List.filled_by(600, number => {
+    map_of(Design { ..design, seed: "0123456789abcdef{number}" })[0][0]
+  })
+
+  for letter in "TUab".bytes { expect 110 <= firsts.count(first => first == letter) <= 190 }
 }

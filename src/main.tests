@@ -7,7 +7,7 @@ const wheat = `
   {
     "name": "wheat",
     "seed": "c0ffee00c0ffee00",
-    "entries": [{"name": "Alder"}, {"name": "Birch Gold"}],
+    "entries": [{"name": "Alder", "height": "tall"}, {"name": "Birch Gold", "height": "medium"}],
     "field": ["..#", "..."]
   }
   `
@@ -74,6 +74,8 @@ test "the server doesn't start without sound trials" {
   expect refusal_of(wheat.replace("Birch Gold", "ALDER")).contains("names a variety twice")
   expect refusal_of(wheat.replace("Birch Gold", `Birch\nGold`)).contains("on one line")
   expect refusal_of(wheat.replace(`"field"`, `"blocks": 3, "field"`)).contains("room for only 2")
+  crowded = wheat.replace("medium", "short").replace(`"..."]`, `".."]`)
+  expect refusal_of(crowded).contains("found no way to keep tall varieties from short ones")
 }
 
 test "the server stops cleanly when it's told to" {
