@@ -1,4 +1,4 @@
-// plotguide --listen HOST:PORT TRIAL...
+// SCORER_KEY=… MANAGER_KEY=… plotguide --listen HOST:PORT TRIAL...
 //
 // Loads each trial's file, and then answers handhelds over UDP until it's told to stop.
 import cli
@@ -7,10 +7,11 @@ import serving
 import settings
 import tasks
 import server/config
+import ./access
 import ./design { Design }
 import ./layout
 import ./office { Office }
-import ./route { Route }
+import ./trial { Trial }
 
 const max_request_size = 512
 
@@ -24,9 +25,9 @@ Options is cli.Cli { trials as "TRIAL" }
 
 data Datagram { sender: net.Peer, bytes: List<u8> }
 
-fn load_trials(files: [cli.File]) -> Map<Text, Route> {
+fn load_trials(files: [cli.File]) -> Map<Text, Trial> {
   if files.is_empty() { fail config.exit_error(2, "name at least one trial's file") }
-  var trials = Map<Text, Route>()
+  var trials = Map<Text, Trial>()
   for file in files {
     given = settings.json_file<Design>(file.path())
     if trials.has(given.name) {
@@ -37,7 +38,7 @@ fn load_trials(files: [cli.File]) -> Map<Text, Route> {
       fail config.exit_error(2, "{given.name}: {problem}")
     }
 
-    trials[given.name] = Route(laid_out.plantings.map(planting => planting.plot))
+    trials[given.name] = Trial(laid_out)
   }
 
   trials
@@ -70,7 +71,7 @@ fn serve(socket: net.Socket, served: Office) -> Bool {
 // The exit code is 2 for a bad option, setting or trial, and 1 for any other failure.
 fn main() {
   Options { listen: address, trials } = cli.read<Options>("plotguide")
-  served = Office { trials: load_trials(trials) }
+  served = Office { keys: access.keys_from_env(), trials: load_trials(trials) }
   _serving = serving.begin()
   socket = net.listen_udp(address.host, address.port)
   Console.line("listening on {address}")

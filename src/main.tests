@@ -1,4 +1,5 @@
 // These tests run the real main on a simulated network and clock.
+import tasks
 import server/scenarios { checkpoint, run_command, send_sigterm, udp_connect_to, write_bytes }
 
 with scenarios
@@ -12,10 +13,16 @@ const wheat = `
   }
   `
 
+const scorer_key = "scorer-key-123456"
+const manager_key = "manager-key-123456"
+const scorer: Text = "scorer {scorer_key}"
+const manager: Text = "manager {manager_key}"
+const both_keys: List<Text> = ["SCORER_KEY={scorer_key}", "MANAGER_KEY={manager_key}"]
+
 fn with_server(scene: fn()) {
   scenarios.run(
     main,
-    settings: ["--listen", "127.0.0.1:8090", "wheat.json"],
+    settings: [both_keys[0], both_keys[1], "--listen", "127.0.0.1:8090", "wheat.json"],
     files: [("wheat.json", wheat)],
     () => {
       udp_connect_to("handheld", 8090)
@@ -29,32 +36,72 @@ fn ask(request: Str, handheld: Str = "handheld") -> Text {
 }
 
 // Returns what the server says when it refuses to start with this trial.
-fn refusal_of(trial: Str, files: Str = "trial.json") -> Text {
+fn refusal_of(trial: Str, files: Str = "trial.json", keys: [Text] = both_keys) -> Text {
   var message = ""
-  scenarios.run(main, autostart: false, files: [("trial.json", trial)], () => {
-    ended = run_command("--listen 127.0.0.1:8090 {files}")
-    expect ended.exit_code == 2
-    message = ended.stderr
-  })
+  scenarios.run(
+    main,
+    autostart: false,
+    settings: keys.map(key => key[..]),
+    files: [("trial.json", trial)],
+    () => {
+      ended = run_command("--listen 127.0.0.1:8090 {files}")
+      expect ended.exit_code == 2
+      message = ended.stderr
+    },
+  )
 
   message
 }
 
-test "a handheld is told the next plot, and when its walk is over" {
+test "a scorer is told the next plot and its label, and when the walk is over" {
   with_server(() => {
-    expect ask("NEXT 1 wheat start forward") == "PLOT 1 plot=1,1\n"
-    expect ask("NEXT 2 wheat 1,2 forward") == "PLOT 2 plot=2,3\n"
-    expect ask("NEXT 3 wheat 2,2 forward") == "END 3\n"
-    expect ask("NEXT 4 wheat start backward") == "PLOT 4 plot=2,2\n"
+    expect ask("NEXT 1 wheat start forward {scorer}") == "PLOT 1 plot=1,1 label=B1-001\n"
+    expect ask("NEXT 2 wheat 1,2 forward {scorer}") == "PLOT 2 plot=2,3 label=B2-003\n"
+    expect ask("NEXT 3 wheat 2,2 forward {scorer}") == "END 3\n"
+    expect ask("NEXT 4 wheat start backward {scorer}") == "PLOT 4 plot=2,2 label=B2-004\n"
+  })
+}
+
+test "a manager is told the variety too" {
+  with_server(() => {
+    expect ask("NEXT 1 wheat start forward {manager}")
+      == "PLOT 1 plot=1,1 label=B1-001 variety=Birch Gold\n"
+    expect ask("NEXT 2 wheat 1,1 forward {manager}")
+      == "PLOT 2 plot=1,2 label=B1-002 variety=Alder\n"
+  })
+}
+
+test "a role needs its own key, and a stranger doesn't learn which trials there are" {
+  with_server(() => {
+    expect ask("NEXT 1 wheat start forward manager {scorer_key}") == "ERROR 1 denied\n"
+    expect ask("NEXT 2 wheat start forward scorer {manager_key}") == "ERROR 2 denied\n"
+    expect ask("NEXT 3 wheat start forward {manager}7") == "ERROR 3 denied\n"
+    expect ask("NEXT 4 barley start forward scorer guess") == "ERROR 4 denied\n"
+  })
+}
+
+test "handhelds that ask at once each get their own answer" {
+  with_server(() => {
+    for number in 0..4 { udp_connect_to("handheld-{number}", 8090) }
+
+    replies = simulate(only: [], () => tasks.map_index(4, number => {
+      role = if number == 2 { manager } else { scorer }
+      ask("NEXT {number} wheat start forward {role}", "handheld-{number}")
+    }))
+
+    for number, reply in replies {
+      variety = if number == 2 { " variety=Birch Gold" } else { "" }
+      expect reply == "PLOT {number} plot=1,1 label=B1-001{variety}\n"
+    }
   })
 }
 
 test "a request that can't be answered is told why" {
   with_server(() => {
-    expect ask("NEXT 1 wheat start north") == "ERROR 1 bad-request\n"
-    expect ask("NEXT 2 barley start forward") == "ERROR 2 unknown-trial\n"
-    expect ask("NEXT 3 wheat 1,3 forward") == "ERROR 3 not-planted\n"
-    expect ask("NEXT 4 wheat 2,1 forward") == "ERROR 4 not-planted\n"
+    expect ask("NEXT 1 wheat start north {scorer}") == "ERROR 1 bad-request\n"
+    expect ask("NEXT 2 barley start forward {scorer}") == "ERROR 2 unknown-trial\n"
+    expect ask("NEXT 3 wheat 1,3 forward {scorer}") == "ERROR 3 not-planted\n"
+    expect ask("NEXT 4 wheat 2,1 forward {scorer}") == "ERROR 4 not-planted\n"
   })
 }
 
@@ -76,6 +123,17 @@ test "the server doesn't start without sound trials" {
   expect refusal_of(wheat.replace(`"field"`, `"blocks": 3, "field"`)).contains("room for only 2")
   crowded = wheat.replace("medium", "short").replace(`"..."]`, `".."]`)
   expect refusal_of(crowded).contains("found no way to keep tall varieties from short ones")
+}
+
+test "the server doesn't start without two long, different keys" {
+  for (setting, reason) in [
+    ("OTHER=1", "isn't set"),
+    ("MANAGER_KEY=short", "16 to 128"),
+    ("MANAGER_KEY=a key with some spaces", "no spaces"),
+    ("MANAGER_KEY={scorer_key}", "must differ"),
+  ] {
+    expect refusal_of(wheat, keys: [both_keys[0], setting]).contains(reason)
+  }
 }
 
 test "the server stops cleanly when it's told to" {

@@ -1,9 +1,10 @@
 // The trials that an office runs, and its answer to each datagram. Nothing here changes once the
 // server has started, so a request that's lost or repeated does no harm.
+import ./access { RoleKeys }
 import ./protocol { Reply, Request }
-import ./route { Route }
+import ./trial { Trial }
 
-pub data Office { trials: Map<Text, Route> }
+pub data Office { trials: Map<Text, Trial>, keys: RoleKeys }
 
 pub fn Office.respond(self, datagram: [u8]) -> Text? {
   envelope = try protocol.parse(datagram)
@@ -16,8 +17,8 @@ pub fn Office.respond(self, datagram: [u8]) -> Text? {
   reply.line(envelope.id)
 }
 
+// A sender's address can be forged, so only a key gets more than a short error.
 fn Office.answer(self, request: Request) -> Reply {
-  trial = @trials.get(request.trial) else return :refused(:unknown_trial)
-  next = trial.next(request.from, request.direction) catch _ { return :refused(:not_planted) }
-  :plot(trial.plots[next else return :end])
+  if not @keys.admits(request.role, request.key) { return :refused(:denied) }
+  (@trials.get(request.trial) else return :refused(:unknown_trial)).answer(request)
 }

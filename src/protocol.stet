@@ -1,17 +1,25 @@
 // The text of requests and replies. Each is one line in one datagram.
+import ./access { Role }
+import ./design { Variety }
 import ./field { Plot }
 import ./route { Direction }
 
 // `from` is none at the start of a walk.
-pub data Request { trial: Text, from: Plot?, direction: Direction }
+pub data Request { trial: Text, from: Plot?, direction: Direction, role: Role, key: Text }
 
 pub table Refusal | code: Str {
   bad_request     | "bad-request"
+  denied          | "denied"
   unknown_trial   | "unknown-trial"
   not_planted     | "not-planted"
 }
 
-pub type Reply = plot(Plot) | end | refused(Refusal)
+// Both count from 1, and `number` runs through the whole trial, so no two plots share one.
+pub data Label { block: Int, number: Int }
+
+pub data Stop { plot: Plot, label: Label, variety: Variety? }
+
+pub type Reply = plot(Stop) | end | refused(Refusal)
 
 // The id comes back in the reply, so that a handheld can tell it from a late or repeated one.
 pub data Envelope { id: u32, request: Request? }
@@ -25,11 +33,13 @@ pub fn parse(datagram: [u8]) -> Envelope? {
 }
 
 fn parse_request(words: [Str]) -> Request? {
-  [trial, from, direction] = words else return none
+  [trial, from, direction, role, key] = words else return none
   Request {
     trial,
     from: if from == "start" { none } else { try parse_plot(from) },
     direction: try Direction.from_name(direction),
+    role: try Role.from_name(role),
+    key,
   }
 }
 
@@ -43,8 +53,14 @@ fn parse_plot(word: Str) -> Plot? {
 
 pub fn Reply.line(self, id: u32) -> Text {
   match self {
-    :plot(plot) => "PLOT {id} plot={plot.row},{plot.column}\n"
+    :plot(stop) => "PLOT {id} {stop.fields()}\n"
     :end => "END {id}\n"
     :refused(refusal) => "ERROR {id} {refusal.code}\n"
   }
+}
+
+// The variety comes last, because its name may have spaces.
+fn Stop.fields(self) -> Text {
+  blind = "plot={@plot.row},{@plot.column} label=B{@label.block}-{@label.number.zero_pad(3)}"
+  if @variety is some(name) { "{blind} variety={name}" } else { blind }
 }

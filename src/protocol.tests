@@ -1,19 +1,28 @@
 test "a request is read with or without a line ending" {
   ending = each("", "\n", "\r\n")
-  request = Request { trial: "wheat", from: Plot { row: 2, column: 13 }, direction: :backward }
-  expect parse("NEXT 7 wheat 2,13 backward{ending}") == Envelope { id: 7, request }
+  request = Request {
+    trial: "wheat",
+    from: Plot { row: 2, column: 13 },
+    direction: :backward,
+    role: :scorer,
+    key: "k",
+  }
+
+  expect parse("NEXT 7 wheat 2,13 backward scorer k{ending}") == Envelope { id: 7, request }
 }
 
 test "a malformed request keeps its id" {
   rest = each(
     "",
     "wheat start",
-    "wheat start north",
-    "wheat 1 forward",
-    "wheat 1, forward",
-    "wheat 1,2,3 forward",
-    "wheat -1,2 forward",
-    "wheat 1,99999999999999999999 forward",
+    "wheat start north scorer k",
+    "wheat start forward scorer",
+    "wheat start forward owner k",
+    "wheat 1 forward scorer k",
+    "wheat 1, forward scorer k",
+    "wheat 1,2,3 forward scorer k",
+    "wheat -1,2 forward scorer k",
+    "wheat 1,99999999999999999999 forward scorer k",
   )
   expect parse("NEXT 7 {rest}") == Envelope { id: 7, request: none }
 }
