@@ -1,14 +1,9 @@
 // A trial's design, as its file gives it.
 import json { Json }
 import unicode
+import ./calendar { Calendar }
 import ./field { Row }
-
-// A name that goes in a request or a reply as one word.
-pub type Word = Text
-  where 1 <= it.size <= 32 and it.bytes.all(is_word_byte),
-    "must be 1 to 32 letters, digits, '-' or '_'"
-
-fn is_word_byte(byte: u8) -> Bool { byte.is_letter() or byte.is_digit() or byte is '-' | '_' }
+import ./word { Word }
 
 // Anyone who guessed the seed could work out the whole layout.
 pub type Seed = Text where it.size >= 16, "must have at least 16 characters"
@@ -44,4 +39,5 @@ pub data Design is Json {
   entries: Entries,
   field: List<Row>,
   blocks: BlockCount? = none,  // as many as fit, if it's left out
+  stages: Calendar = [],
 }

@@ -59,7 +59,7 @@ fn serve(socket: net.Socket, served: Office) -> Bool {
     limits: tasks.request_limits,
     () => next_datagram(socket),
     datagram => {
-      reply = served.respond(datagram.bytes) else return
+      reply = served.respond(datagram.bytes, Clock.now()) else return
 
       // A handheld asks again if its reply is lost.
       _ = Udp.reply(socket, datagram.sender, reply)

@@ -1,6 +1,9 @@
 // These tests run the real main on a simulated network and clock.
 import tasks
-import server/scenarios { checkpoint, run_command, send_sigterm, udp_connect_to, write_bytes }
+import time
+import server/scenarios {
+  checkpoint, move_clock, run_command, send_sigterm, udp_connect_to, write_bytes,
+}
 
 with scenarios
 
@@ -9,7 +12,11 @@ const wheat = `
     "name": "wheat",
     "seed": "c0ffee00c0ffee00",
     "entries": [{"name": "Alder", "height": "tall"}, {"name": "Birch Gold", "height": "medium"}],
-    "field": ["..#", "..."]
+    "field": ["..#", "..."],
+    "stages": [
+      {"name": "heading", "from": "2100-06-01T00:00:00+02:00", "measurements": ["height", "rust"]},
+      {"name": "harvested", "from": "2100-08-01T00:00:00Z"}
+    ]
   }
   `
 
@@ -55,19 +62,37 @@ fn refusal_of(trial: Str, files: Str = "trial.json", keys: [Text] = both_keys) -
 
 test "a scorer is told the next plot and its label, and when the walk is over" {
   with_server(() => {
-    expect ask("NEXT 1 wheat start forward {scorer}") == "PLOT 1 plot=1,1 label=B1-001\n"
-    expect ask("NEXT 2 wheat 1,2 forward {scorer}") == "PLOT 2 plot=2,3 label=B2-003\n"
+    expect ask("NEXT 1 wheat start forward {scorer}")
+      == "PLOT 1 plot=1,1 label=B1-001 stage= due=\n"
+    expect ask("NEXT 2 wheat 1,2 forward {scorer}") == "PLOT 2 plot=2,3 label=B2-003 stage= due=\n"
     expect ask("NEXT 3 wheat 2,2 forward {scorer}") == "END 3\n"
-    expect ask("NEXT 4 wheat start backward {scorer}") == "PLOT 4 plot=2,2 label=B2-004\n"
+    expect ask("NEXT 4 wheat start backward {scorer}")
+      == "PLOT 4 plot=2,2 label=B2-004 stage= due=\n"
   })
 }
 
 test "a manager is told the variety too" {
   with_server(() => {
     expect ask("NEXT 1 wheat start forward {manager}")
-      == "PLOT 1 plot=1,1 label=B1-001 variety=Birch Gold\n"
+      == "PLOT 1 plot=1,1 label=B1-001 stage= due= variety=Birch Gold\n"
     expect ask("NEXT 2 wheat 1,1 forward {manager}")
-      == "PLOT 2 plot=1,2 label=B1-002 variety=Alder\n"
+      == "PLOT 2 plot=1,2 label=B1-002 stage= due= variety=Alder\n"
+  })
+}
+
+test "the measurements follow the calendar, unless the handheld names a stage" {
+  with_server(() => {
+    request = "NEXT 1 wheat start forward {scorer}"
+    expect ask("{request} heading").ends_with(" stage=heading due=height,rust\n")
+
+    heading = time.parse("2100-05-31T22:00:00Z") else panic("a valid time")
+    move_clock(heading - Clock.now() - 1m)
+    expect ask(request).ends_with(" stage= due=\n")
+    move_clock(1m)
+    expect ask(request).ends_with(" stage=heading due=height,rust\n")
+    move_clock(24h * 61 + 2h)
+    expect ask(request).ends_with(" stage=harvested due=\n")
+    expect ask("{request} heading").ends_with(" stage=heading due=height,rust\n")
   })
 }
 
@@ -91,7 +116,7 @@ test "handhelds that ask at once each get their own answer" {
 
     for number, reply in replies {
       variety = if number == 2 { " variety=Birch Gold" } else { "" }
-      expect reply == "PLOT {number} plot=1,1 label=B1-001{variety}\n"
+      expect reply == "PLOT {number} plot=1,1 label=B1-001 stage= due={variety}\n"
     }
   })
 }
@@ -102,6 +127,7 @@ test "a request that can't be answered is told why" {
     expect ask("NEXT 2 barley start forward {scorer}") == "ERROR 2 unknown-trial\n"
     expect ask("NEXT 3 wheat 1,3 forward {scorer}") == "ERROR 3 not-planted\n"
     expect ask("NEXT 4 wheat 2,1 forward {scorer}") == "ERROR 4 not-planted\n"
+    expect ask("NEXT 5 wheat start forward {scorer} ripe") == "ERROR 5 unknown-stage\n"
   })
 }
 
@@ -121,6 +147,9 @@ test "the server doesn't start without sound trials" {
   expect refusal_of(wheat.replace("Birch Gold", "ALDER")).contains("names a variety twice")
   expect refusal_of(wheat.replace("Birch Gold", `Birch\nGold`)).contains("on one line")
   expect refusal_of(wheat.replace(`"field"`, `"blocks": 3, "field"`)).contains("room for only 2")
+  expect refusal_of(wheat.replace("harvested", "heading")).contains("names a stage twice")
+  expect refusal_of(wheat.replace("08-01T00", "05-31T22")).contains("begin together")
+  expect refusal_of(wheat.replace("rust", "leaf rust")).contains("letters, digits")
   crowded = wheat.replace("medium", "short").replace(`"..."]`, `".."]`)
   expect refusal_of(crowded).contains("found no way to keep tall varieties from short ones")
 }

@@ -6,10 +6,10 @@ import ./trial { Trial }
 
 pub data Office { trials: Map<Text, Trial>, keys: RoleKeys }
 
-pub fn Office.respond(self, datagram: [u8]) -> Text? {
+pub fn Office.respond(self, datagram: [u8], now: Moment) -> Text? {
   envelope = try protocol.parse(datagram)
   reply: Reply = if envelope.request is some(request) {
-    @answer(request)
+    @answer(request, now)
   } else {
     :refused(:bad_request)
   }
@@ -18,7 +18,7 @@ pub fn Office.respond(self, datagram: [u8]) -> Text? {
 }
 
 // A sender's address can be forged, so only a key gets more than a short error.
-fn Office.answer(self, request: Request) -> Reply {
+fn Office.answer(self, request: Request, now: Moment) -> Reply {
   if not @keys.admits(request.role, request.key) { return :refused(:denied) }
-  (@trials.get(request.trial) else return :refused(:unknown_trial)).answer(request)
+  (@trials.get(request.trial) else return :refused(:unknown_trial)).answer(request, now)
 }

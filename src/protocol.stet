@@ -1,23 +1,32 @@
 // The text of requests and replies. Each is one line in one datagram.
 import ./access { Role }
+import ./calendar { Stage }
 import ./design { Variety }
 import ./field { Plot }
 import ./route { Direction }
 
-// `from` is none at the start of a walk.
-pub data Request { trial: Text, from: Plot?, direction: Direction, role: Role, key: Text }
+// `from` is none at the start of a walk, and `stage` is none to go by the trial's calendar.
+pub data Request {
+  trial: Text,
+  from: Plot?,
+  direction: Direction,
+  role: Role,
+  key: Text,
+  stage: Text? = none,
+}
 
 pub table Refusal | code: Str {
   bad_request     | "bad-request"
   denied          | "denied"
   unknown_trial   | "unknown-trial"
+  unknown_stage   | "unknown-stage"
   not_planted     | "not-planted"
 }
 
 // Both count from 1, and `number` runs through the whole trial, so no two plots share one.
 pub data Label { block: Int, number: Int }
 
-pub data Stop { plot: Plot, label: Label, variety: Variety? }
+pub data Stop { plot: Plot, label: Label, stage: Stage?, variety: Variety? }
 
 pub type Reply = plot(Stop) | end | refused(Refusal)
 
@@ -33,13 +42,15 @@ pub fn parse(datagram: [u8]) -> Envelope? {
 }
 
 fn parse_request(words: [Str]) -> Request? {
-  [trial, from, direction, role, key] = words else return none
+  [trial, from, direction, role, key, ..] = words else return none
+  if words.size > 6 { return none }
   Request {
     trial,
     from: if from == "start" { none } else { try parse_plot(from) },
     direction: try Direction.from_name(direction),
     role: try Role.from_name(role),
     key,
+    stage: words.get(5),
   }
 }
 
@@ -61,6 +72,12 @@ pub fn Reply.line(self, id: u32) -> Text {
 
 // The variety comes last, because its name may have spaces.
 fn Stop.fields(self) -> Text {
-  blind = "plot={@plot.row},{@plot.column} label=B{@label.block}-{@label.number.zero_pad(3)}"
+  label = "B{@label.block}-{@label.number.zero_pad(3)}"
+  task = match @stage {
+    some(stage) => "stage={stage.name} due={stage.measurements.join(",")}"
+    none => "stage= due="
+  }
+
+  blind = "plot={@plot.row},{@plot.column} label={label} {task}"
   if @variety is some(name) { "{blind} variety={name}" } else { blind }
 }

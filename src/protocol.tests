@@ -18,6 +18,7 @@ test "a malformed request keeps its id" {
     "wheat start north scorer k",
     "wheat start forward scorer",
     "wheat start forward owner k",
+    "wheat start forward scorer k heading more",
     "wheat 1 forward scorer k",
     "wheat 1, forward scorer k",
     "wheat 1,2,3 forward scorer k",

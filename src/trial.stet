@@ -1,4 +1,5 @@
 // A trial that's being served, and what it tells a handheld.
+import ./calendar
 import ./layout { Layout }
 import ./protocol { Label, Reply, Request, Stop }
 import ./route { Route }
@@ -13,13 +14,18 @@ pub fn Trial.new(take layout: Layout) -> Trial {
 }
 
 // The caller has to check that the request's key fits its role.
-pub fn Trial.answer(self, request: Request) -> Reply {
+pub fn Trial.answer(self, request: Request, now: Moment) -> Reply {
+  stage = calendar.stage_for(@layout.design.stages, request.stage, now) catch _ {
+    return :refused(:unknown_stage)
+  }
+
   next = @route.next(request.from, request.direction) catch _ { return :refused(:not_planted) }
   at = next else return :end
   planting = @layout.plantings[at]
   :plot(Stop {
     plot: planting.plot,
     label: Label { block: planting.block + 1, number: at + 1 },
+    stage,
     variety: match request.role {
       :scorer => none
       :manager => @layout.design.entries[planting.entry].name

@@ -1,0 +1,6 @@
+// A name that goes in a request or a reply as one word.
+pub type Word = Text
+  where 1 <= it.size <= 32 and it.bytes.all(is_word_byte),
+    "must be 1 to 32 letters, digits, '-' or '_'"
+
+fn is_word_byte(byte: u8) -> Bool { byte.is_letter() or byte.is_digit() or byte is '-' | '_' }
