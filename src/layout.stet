@@ -20,6 +20,7 @@ pub type Layout {
     is_wanted = block < @block_count and entry < @design.entries.size
     times_planted(@plantings, block, entry) == if is_wanted { 1 } else { 0 }
   }
+  claim every planting in @plantings { planting.entry < @design.entries.size }
   // Nothing is planted on unusable ground, and no plot is planted twice.
   claim every planting in @plantings { field.is_usable(@design.field, planting.plot) }
   claim @plantings.all_distinct(planting => planting.plot)

@@ -19,6 +19,27 @@ pub fn Office.respond(self, datagram: [u8], now: Moment) -> Text? {
 
 // A sender's address can be forged, so only a key gets more than a short error.
 fn Office.answer(self, request: Request, now: Moment) -> Reply {
+  claim if not @keys.admits(request.role, request.key) { result == :refused(:denied) }
+  claim if @keys.admits(request.role, request.key) and @trials.get(request.trial) is some(found) {
+    result == found.answer(request, now)
+  }
+
   if not @keys.admits(request.role, request.key) { return :refused(:denied) }
   (@trials.get(request.trial) else return :refused(:unknown_trial)).answer(request, now)
+}
+
+// Whatever is sent without the manager's key, not one byte of the reply depends on the varieties.
+pub proof fn only_a_manager_sees_varieties(a: Office, b: Office, datagram: [u8], now: Moment) {
+  require a.keys == b.keys
+  require every name: Text {
+    match (a.trials.get(name), b.trials.get(name)) {
+      (some(one), some(other)) => trial.look_alike(one, other)
+      (none, none) => true
+      else => false
+    }
+  }
+
+  claim (protocol.parse(datagram)?.request is some(request)
+      and a.keys.admits(:manager, request.key))
+    or a.respond(datagram, now) == b.respond(datagram, now)
 }

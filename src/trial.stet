@@ -9,12 +9,36 @@ pub type Trial { pub readonly layout: Layout, pub readonly route: Route }
   claim @route.plots == @layout.plantings.map(planting => planting.plot)
 
 pub fn Trial.new(take layout: Layout) -> Trial {
+  claim result.layout == layout
+
   route = Route(layout.plantings.map(planting => planting.plot))
   Trial { layout, route }
 }
 
 // The caller has to check that the request's key fits its role.
 pub fn Trial.answer(self, request: Request, now: Moment) -> Reply {
+  // Only a plot that isn't planted, or a stage that doesn't exist, is refused.
+  claim (result is :refused(_))
+    == ((request.from is some(plot) and not @route.plots.has(plot))
+      or (request.stage is some(name)
+        and every stage in @layout.design.stages { stage.name != name }))
+  claim if result is :end { @route.next(request.from, request.direction) is none }
+  claim if result is :plot(stop) {
+    @route.next(request.from, request.direction) is some(at)
+      and stop.plot == @route.plots[at]
+      and stop.label.number == at + 1
+      and stop.stage == calendar.stage_for(@layout.design.stages, request.stage, now)
+  }
+
+  // A manager is told what really grows in the plot, and a scorer is told no variety.
+  claim if result is :plot(stop) {
+    every planting in @layout.plantings {
+      name = @layout.design.entries[planting.entry].name
+      planting.plot != stop.plot
+        or if request.role is :manager { stop.variety == name } else { stop.variety is none }
+    }
+  }
+
   stage = calendar.stage_for(@layout.design.stages, request.stage, now) catch _ {
     return :refused(:unknown_stage)
   }
@@ -31,4 +55,19 @@ pub fn Trial.answer(self, request: Request, now: Moment) -> Reply {
       :manager => @layout.design.entries[planting.entry].name
     },
   })
+}
+
+// Says that two trials have the same plots, blocks and calendar. Their seeds, their varieties and
+// where each one grows may all differ.
+pub spec fn look_alike(a: Trial, b: Trial) -> Bool {
+  a.route.plots == b.route.plots
+    and identical(a.layout.design.stages, b.layout.design.stages)
+    and every at, planting in a.layout.plantings { planting.block == b.layout.plantings[at].block }
+}
+
+// A scorer can't tell such trials apart, so no label can link a variety's plots.
+pub proof fn scorer_is_blind(a: Trial, b: Trial, request: Request, now: Moment) {
+  require look_alike(a, b), request.role is :scorer
+
+  claim identical(a.answer(request, now), b.answer(request, now))
 }
