@@ -41,3 +41,41 @@ pub data Design is Json {
   blocks: BlockCount? = none,  // as many as fit, if it's left out
   stages: Calendar = [],
 }
+
+// Scorers are sent the names of stages and measurements, so returns one that names a variety, if
+// there is one. A variety that's only a number doesn't count, since stages are often numbered.
+pub fn Design.giveaway(self) -> Word? {
+  varieties =
+    Set.of(@entries.map(entry => squeezed(entry.name)).filter(name => name.to_u64() is none))
+  for stage in @stages {
+    for word in [stage.name] + stage.measurements {
+      if phrases(word).any(phrase => varieties.has(phrase)) { return word }
+    }
+  }
+
+  none
+}
+
+// "Birch Gold" becomes "birchgold".
+fn squeezed(name: Str) -> Text {
+  var kept = ""
+  for char in name.lower_ascii().chars {
+    if char is 'a'..='z' | '0'..='9' or Int(char) > 127 { kept.push_char(char) }
+  }
+
+  kept
+}
+
+// "vs-Birch" has the phrases "vs", "vsbirch" and "birch".
+fn phrases(word: Word) -> List<Text> {
+  parts = word.replace("_", "-")
+    .split('-')
+    .map(part => squeezed(part))
+    .filter(part => not part.is_empty())
+  var found = List<Text>()
+  for start in 0..parts.size {
+    for end in start + 1..=parts.size { found.push(parts[start..end].join("")) }
+  }
+
+  found
+}

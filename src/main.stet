@@ -34,14 +34,22 @@ fn load_trials(files: [cli.File]) -> Map<Text, Trial> {
       fail config.exit_error(2, "two trials are named {given.name}")
     }
 
-    laid_out = layout.derive(given) catch problem {
-      fail config.exit_error(2, "{given.name}: {problem}")
-    }
-
-    trials[given.name] = Trial(laid_out)
+    trials[given.name] = lay_out(given)
   }
 
   trials
+}
+
+fn lay_out(given: Design) -> Trial {
+  if given.giveaway() is some(word) {
+    fail config.exit_error(2, "{given.name}: scorers would be sent {word}, which names a variety")
+  }
+
+  laid_out = layout.derive(given) catch problem {
+    fail config.exit_error(2, "{given.name}: {problem}")
+  }
+
+  Trial(laid_out)
 }
 
 fn next_datagram(socket: net.Socket) -> tasks.Next<Datagram> {

@@ -150,6 +150,7 @@ test "the server doesn't start without sound trials" {
   expect refusal_of(wheat.replace("harvested", "heading")).contains("names a stage twice")
   expect refusal_of(wheat.replace("08-01T00", "05-31T22")).contains("begin together")
   expect refusal_of(wheat.replace("rust", "leaf rust")).contains("letters, digits")
+  expect refusal_of(wheat.replace("rust", "vs-alder")).contains("vs-alder, which names a variety")
   crowded = wheat.replace("medium", "short").replace(`"..."]`, `".."]`)
   expect refusal_of(crowded).contains("found no way to keep tall varieties from short ones")
 }

@@ -1,0 +1,27 @@
+import ./calendar { Stage }
+
+fn giveaway_in(variety: Variety, stage: Word, measurement: Word) -> Word? {
+  Design {
+    name: "test",
+    seed: "0123456789abcdef",
+    entries: [Entry { name: variety, height: :medium }],
+    field: [],
+    stages: [Stage { name: stage, from: Moment.epoch(), measurements: ["height", measurement] }],
+  }.giveaway()
+}
+
+test "a stage or a measurement may not name a variety, however it's spelled" {
+  word: Word = each("Birch-Gold", "birchgold", "vs_BIRCH_GOLD", "days-after-birch-gold-heads")
+  expect giveaway_in("Birch Gold", word, "rust") == word
+  expect giveaway_in("Birch Gold", "heading", word) == word
+}
+
+test "part of a name, or a name inside a longer word, gives nothing away" {
+  expect giveaway_in("Birch Gold", "birch", "gold") is none
+  expect giveaway_in("Ear", "early", "earliness") is none
+  expect giveaway_in("Ré", "r", "-") is none
+}
+
+test "an entry's number isn't taken for a stage's" {
+  expect giveaway_in("31", "gs-31", "31") is none
+}
