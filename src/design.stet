@@ -40,6 +40,7 @@ pub data Design is Json {
   field: List<Row>,
   blocks: BlockCount? = none,  // as many as fit, if it's left out
   stages: Calendar = [],
+  sown: Text? = none,  // the fingerprint of the layout that's in the ground
 }
 
 // Scorers are sent the names of stages and measurements, so returns one that names a variety, if

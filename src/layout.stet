@@ -41,7 +41,18 @@ spec fn times_planted(plantings: [Planting], block: Int, entry: Int) -> Int {
   plantings.count(planting => planting.block == block and planting.entry == entry)
 }
 
-pub type Problem = too_small(blocks_that_fit: Size) | too_crowded
+// Sums up where each variety grows. It's keyed by the seed, so it's safe to show to anyone.
+pub fn Layout.fingerprint(self) -> Text {
+  var listing = "fingerprint"
+  for planting in @plantings {
+    name = @design.entries[planting.entry].name
+    listing.add("\n{planting.plot.row},{planting.plot.column} {planting.block} {name}")
+  }
+
+  draw.lot(@design.seed, listing).hex(16)
+}
+
+pub type Problem = too_small(blocks_that_fit: Size) | too_crowded | not_as_sown
 
 pub Problem is Shown {
   fn text(self) -> LogLine {
@@ -50,12 +61,23 @@ pub Problem is Shown {
       :too_small(count) => "the field has room for only {count} of the blocks"
       :too_crowded =>
         "found no way to keep tall varieties from short ones: try fewer blocks or more ground"
+      :not_as_sown =>
+        "this isn't the layout that was sown: restore the seed, entries, field and blocks"
     }
   }
 }
 
-// Tries blocks with no gaps first, and then with more and more, until one try has no clash.
 pub fn derive(design: Design) -> Layout fails Problem {
+  claim if succeeds { result.design == design }
+  claim if succeeds and design.sown is some(sown) { result.fingerprint() == sown }
+
+  found = search(design)
+  if design.sown is some(sown) and found.fingerprint() != sown { fail :not_as_sown }
+  found
+}
+
+// Tries blocks with no gaps first, and then with more and more, until one try has no clash.
+fn search(design: Design) -> Layout fails Problem {
   claim if succeeds { result.design == design }
 
   path = field.path(design.field)

@@ -118,3 +118,13 @@ test "no variety is favored for a plot over another of its height, or by being t
 
   for letter in "TUab".bytes { expect 110 <= firsts.count(first => first == letter) <= 190 }
 }
+
+test "once a trial is sown, an edit that would move a variety is refused" {
+  design = design_of("TMNa", ["....", "...."])
+  sown = Design { ..design, sown: derive(design).fingerprint() }
+  expect map_of(sown) == map_of(design)
+  expect derive(Design { ..sown, seed: "fedcba9876543210" }) fails :not_as_sown
+  expect derive(Design { ..sown, field: ["#....", "...."] }) fails :not_as_sown
+  expect derive(Design { ..sown, blocks: 1 }) fails :not_as_sown
+  expect derive(Design { ..sown, entries: design_of("TMOa", []).entries }) fails :not_as_sown
+}

@@ -49,6 +49,9 @@ fn lay_out(given: Design) -> Trial {
     fail config.exit_error(2, "{given.name}: {problem}")
   }
 
+  Console.line(
+    "trial {given.name}: blocks={laid_out.block_count} plots={laid_out.plantings.size} fingerprint={laid_out.fingerprint()}"
+  )
   Trial(laid_out)
 }
 

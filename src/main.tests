@@ -2,7 +2,8 @@
 import tasks
 import time
 import server/scenarios {
-  checkpoint, move_clock, run_command, send_sigterm, udp_connect_to, write_bytes,
+  checkpoint, kill, start, write_file, move_clock, run_command, send_sigterm, udp_connect_to,
+  write_bytes,
 }
 
 with scenarios
@@ -151,6 +152,7 @@ test "the server doesn't start without sound trials" {
   expect refusal_of(wheat.replace("08-01T00", "05-31T22")).contains("begin together")
   expect refusal_of(wheat.replace("rust", "leaf rust")).contains("letters, digits")
   expect refusal_of(wheat.replace("rust", "vs-alder")).contains("vs-alder, which names a variety")
+  expect refusal_of(wheat.replace(`"field"`, `"sown": "0", "field"`)).contains("that was sown")
   crowded = wheat.replace("medium", "short").replace(`"..."]`, `".."]`)
   expect refusal_of(crowded).contains("found no way to keep tall varieties from short ones")
 }
@@ -164,6 +166,22 @@ test "the server doesn't start without two long, different keys" {
   ] {
     expect refusal_of(wheat, keys: [both_keys[0], setting]).contains(reason)
   }
+}
+
+test "a walk carries on after a crash, and after an edit to the calendar of a sown trial" {
+  with_server(() => {
+    request = "NEXT 1 wheat 1,2 forward {manager}"
+    before = ask(request)
+    kill()
+    sown = wheat.replace(`"field"`, `"sown": "6bbca07f91196755", "field"`)
+    write_file("wheat.json", sown.replace("rust", "mildew"))
+    since = checkpoint()
+    start([])
+    expect since.output()
+      .starts_with("trial wheat: blocks=2 plots=4 fingerprint=6bbca07f91196755\n")
+    expect ask(request) == before
+    expect ask("{request} heading").contains(" due=height,mildew ")
+  })
 }
 
 test "the server stops cleanly when it's told to" {
