@@ -16,3 +16,15 @@ SPEC.md is a short brief. These are the readings chosen, for the owner to confir
 4. Following the next-plot answers takes me to every planted plot once, in either direction.
 5. As a scorer, I'm never told a variety's name, or given a label that links its plots across blocks.
 6. The layout I sowed is the layout I score: a restart never moves a variety.
+
+## Other rules
+- Keeping tall from short makes varieties of one height cluster, often on one side of a tight field. The draw is even among varieties of the same height, but isn't an unrestricted randomization.
+- The blinding covers what the server says. A scorer can still see the plants' heights and the gaps, so a variety that's alone in its height can be recognized.
+- Every block has the same number of gaps. Spare plots that can't be shared out evenly aren't used.
+- The order of the entries, and the trial's name, don't affect the layout.
+- Variety names that differ only in case count as the same variety.
+- A trial is refused if a stage or a measurement names a variety, ignoring case and punctuation. Varieties that are only numbers are exempt.
+- Stages may be listed in any order, but no two may share a name or a start. The last one never ends, so close a season with a stage that has no measurements.
+- The path doesn't turn in a row that has no usable ground.
+- A wrong key gets `denied` whether or not the trial exists.
+- Files and keys are read only at startup, and one bad trial stops the server from starting.
