@@ -15,6 +15,10 @@ pub type RoleKeys { pub readonly scorer: [u8; 32], pub readonly manager: [u8; 32
 
 // Returns none if the two keys are the same.
 pub fn RoleKeys.of(scorer_key: Str, manager_key: Str) -> RoleKeys? {
+  claim if result is some(keys) {
+    keys.admits(:scorer, scorer_key) and keys.admits(:manager, manager_key)
+  }
+
   scorer = sha256.sha256(scorer_key)
   manager = sha256.sha256(manager_key)
   if scorer == manager { none } else { RoleKeys { scorer, manager } }
