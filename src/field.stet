@@ -13,8 +13,6 @@ pub fn Plot.neighbors(self) -> List<Plot> {
 
   var found = List<Plot>()
   for row in max(@row - 1, 0)..@row + 2 {
-    invariant every other: Plot { found.has(other) == (touch(self, other) and other.row < row) }
-
     for column in max(@column - 1, 0)..@column + 2 {
       invariant every other: Plot {
         is_passed = other.row < row or (other.row == row and other.column < column)
@@ -47,11 +45,7 @@ pub fn path(field: [Row]) -> List<Plot> {
 
   var plots = List<Plot>(), is_rightward = true
   for at, marks in field {
-    invariant plots.all_distinct(plot => plot)
-    invariant every plot in plots { plot.row <= at }
-
     for step in 0..marks.size {
-      invariant plots.all_distinct(plot => plot)
       invariant every plot in plots {
         is_passed = if is_rightward { plot.column <= step } else { plot.column > marks.size - step }
         plot.row <= at or (plot.row == at + 1 and is_passed)

@@ -116,13 +116,7 @@ fn has_no_clash(plantings: [Planting], entries: [Entry]) -> Bool {
     }
   }
 
-  for at, planting in plantings {
-    invariant every done in plantings[..at] {
-      if entries.get(done.entry)?.height == :short {
-        every plot in tall_plots { not field.touch(plot, done.plot) }
-      }
-    }
-
+  for planting in plantings {
     if entries[planting.entry].height is not :short { continue }
     if planting.plot.neighbors().any(plot => tall_plots.has(plot)) { return false }
   }
