@@ -67,7 +67,8 @@ pub Problem is Shown {
   }
 }
 
-pub fn derive(design: Design) -> Layout fails Problem {
+// It may use no clock, file or fresh random number, so that a restart never moves a variety.
+pub fn derive(design: Design) -> Layout fails Problem uses nothing {
   claim if succeeds { result.design == design }
   claim if succeeds and design.sown is some(sown) { result.fingerprint() == sown }
 
@@ -77,6 +78,7 @@ pub fn derive(design: Design) -> Layout fails Problem {
 }
 
 // Tries blocks with no gaps first, and then with more and more, until one try has no clash.
+// Changing how the gaps grow would move the varieties of trials that are already sown.
 fn search(design: Design) -> Layout fails Problem {
   claim if succeeds { result.design == design }
 

@@ -61,6 +61,22 @@ test "a seed always gives the same layout when heights have to be kept apart" {
     == ["ab..UT", "ab.U.T", "ab.T.U"]
 }
 
+// test/sown.py has more of these, which need the optimized build.
+test "a seed always gives the same layout to 40 entries in 4 blocks, with only two of them medium" {
+  set_time_limit(120s)
+  heights =
+    List.filled(19, Height.tall) + List.filled(2, Height.medium) + List.filled(19, Height.short)
+  design = Design {
+    name: "test",
+    seed: "a-seed-that-was-sown-39",
+    entries: List.filled_by(40, at => Entry { name: "Entry {at}", height: heights[at] }),
+    field: List.filled(5, Row(".".repeat(40))),
+    blocks: 4,
+  }
+
+  expect derive(design).fingerprint() == "a1cc91591e4c685b"
+}
+
 test "a medium variety is put between a tall and a short one, with no gap" {
   expect map_of(design_of("TMa", ["...."]))[0] is "TMa." | "aMT."
 }

@@ -1,15 +1,13 @@
 #!/usr/bin/env python3
 """Walks whole trials on the built server over real UDP, and checks the rules from its replies."""
 import json
-import os
 import random
 import socket
-import subprocess
 from concurrent.futures import ThreadPoolExecutor
 from pathlib import Path
 
-PORT = int(os.environ["PORT"])
-KEYS = {"scorer": "s" * 16, "manager": "m" * 128}
+from server import KEYS, PORT, serving
+
 EXAMPLE = Path(__file__).resolve().parent.parent / "examples" / "wheat.json"
 MAX_REPLY_SIZE = 1400
 
@@ -80,24 +78,8 @@ def main():
         json.loads(EXAMPLE.read_text()),
         *map(ragged_trial, range(20)),
     ]
-    files = [f"{trial['name']}.json" for trial in trials]
-    for file, trial in zip(files, trials):
-        Path(file).write_text(json.dumps(trial))
-
-    server = subprocess.Popen(
-        [os.environ["PROGRAM"], "--listen", f"127.0.0.1:{PORT}", *files],
-        env={**os.environ, "SCORER_KEY": KEYS["scorer"], "MANAGER_KEY": KEYS["manager"]},
-        stdout=subprocess.PIPE,
-        text=True,
-    )
-    try:
-        assert any(line.startswith("listening") for line in server.stdout), "the server didn't start"
-        with ThreadPoolExecutor(len(trials)) as handhelds:
-            list(handhelds.map(check, trials))
-        server.terminate()
-        assert server.wait(10) == 0
-    finally:
-        server.kill()
+    with serving(trials), ThreadPoolExecutor(len(trials)) as handhelds:
+        list(handhelds.map(check, trials))
 
 
 main()
