@@ -144,3 +144,31 @@ test "once a trial is sown, an edit that would move a variety is refused" {
   expect derive(Design { ..sown, blocks: 1 }) fails :not_as_sown
   expect derive(Design { ..sown, entries: design_of("TMOa", []).entries }) fails :not_as_sown
 }
+
+fn with_height(design: Design, entry: Size, height: Height) -> Design {
+  entries = List.filled_by(design.entries.size, at => {
+    if at == entry { Entry { ..design.entries[at], height } } else { design.entries[at] }
+  })
+
+  Design { ..design, entries }
+}
+
+test "once a trial is sown, a new height that only reorders the same plots is refused" {
+  design = design_of("TMNa", ["....", "...."])
+  edited = with_height(design, entry: 1, height: :short)
+  expect map_of(design) == ["aNTM", "aNMT"]
+  expect map_of(edited) == ["TNaM", "TNMa"]
+  expect derive(Design { ..edited, sown: derive(design).fingerprint() }) fails :not_as_sown
+}
+
+test "once a trial is sown, a new height is refused just when it would move a variety" {
+  set_time_limit(120s)
+  design = Design { ..design_of("TMNOa", [".....", "....."]), seed: "0123456789abcdef{each(0..5)}" }
+  edited = with_height(design, entry: each(0..5), height: each(Height.all))
+  sown = Design { ..edited, sown: derive(design).fingerprint() }
+  if map_of(edited) == map_of(design) {
+    expect map_of(sown) == map_of(design)
+  } else {
+    expect derive(sown) fails :not_as_sown
+  }
+}
