@@ -8,6 +8,7 @@ SPEC.md is a short brief. These are the readings chosen, for the owner to confir
 - **How far is "away"?** A tall and a short variety never share a side or a corner. Medium varieties may grow beside either.
 - **What's a walking direction?** Forward or backward along one serpentine route, and not a compass point.
 - **Who knows the growth stage?** The brief's request has no stage, so it comes from the trial's calendar. Crops run early and late, so a request may name another stage.
+- **Was any trial sown with a seed of under 16 characters?** One with accents, such as `éééééééé`, used to be accepted because its bytes were counted. It's now refused even if `sown` is set, and a longer seed would move the varieties, so such a trial would need an exemption.
 
 ## Rules that must always hold
 1. Every variety appears exactly once in each block.
@@ -22,6 +23,7 @@ SPEC.md is a short brief. These are the readings chosen, for the owner to confir
 - The blinding covers what the server says. A scorer can still see the plants' heights and the gaps, so a variety that's alone in its height can be recognized.
 - Every block has the same number of gaps. Spare plots that can't be shared out evenly aren't used.
 - The order of the entries, and the trial's name, don't affect the layout.
+- A seed's characters are counted as a reader sees them, so a letter and its accent are one.
 - Variety names that differ only in case count as the same variety.
 - A trial is refused if a stage or a measurement names a variety, ignoring case and punctuation. Varieties that are only numbers are exempt.
 - Stages may be listed in any order, but no two may share a name or a start. The last one never ends, so close a season with a stage that has no measurements.

@@ -6,7 +6,7 @@ import ./field { Row }
 import ./word { Word }
 
 // Anyone who guessed the seed could work out the whole layout.
-pub type Seed = Text where it.size >= 16, "must have at least 16 characters"
+pub type Seed = Text where unicode.grapheme_count(it) >= 16, "must have at least 16 characters"
 
 pub type Variety = Text
   where 1 <= it.size <= 100 and is_one_line(it),

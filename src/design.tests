@@ -25,3 +25,9 @@ test "part of a name, or a name inside a longer word, gives nothing away" {
 test "an entry's number isn't taken for a stage's" {
   expect giveaway_in("31", "gs-31", "31") is none
 }
+
+test "a seed needs 16 characters, however each is encoded" {
+  character = each("e", "é", "e\u{301}", "麦", "🌾")
+  expect Seed.of(character.repeat(15)) is none
+  expect Seed.of(character.repeat(16)) is not none
+}

@@ -157,6 +157,11 @@ test "the server doesn't start without sound trials" {
   expect refusal_of(crowded).contains("found no way to keep tall varieties from short ones")
 }
 
+test "a seed is measured in characters, and not in bytes" {
+  expect refusal_of(wheat.replace("c0ffee00c0ffee00", "éééééééé"))
+    .contains("at least 16 characters")
+}
+
 test "the server doesn't start without two long, different keys" {
   for (setting, reason) in [
     ("OTHER=1", "isn't set"),
