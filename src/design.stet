@@ -61,7 +61,10 @@ pub fn Design.giveaway(self) -> Word? {
 fn squeezed(name: Str) -> Text {
   var kept = ""
   for char in name.lower_ascii().chars {
-    if char is 'a'..='z' | '0'..='9' or Int(char) > 127 { kept.push_char(char) }
+    is_filler = char.is_space()
+      or unicode.is_punctuation_or_symbol(char)
+      or unicode.is_default_ignorable(char)
+    if not is_filler { kept.push_char(char) }
   }
 
   kept

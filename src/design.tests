@@ -16,10 +16,23 @@ test "a stage or a measurement may not name a variety, however it's spelled" {
   expect giveaway_in("Birch Gold", "heading", word) == word
 }
 
+test "typographic punctuation in a variety's name doesn't hide it" {
+  variety: Variety = each(
+    "King’s Gold",
+    "Kings–Gold",
+    "Kings\u{a0}Gold",
+    "‘Kings Gold’",
+    "Kings Gold®",
+    "Kings Gold®\u{fe0f}",
+  )
+  expect giveaway_in(variety, "heading", "vs-kings-gold") == "vs-kings-gold"
+}
+
 test "part of a name, or a name inside a longer word, gives nothing away" {
   expect giveaway_in("Birch Gold", "birch", "gold") is none
   expect giveaway_in("Ear", "early", "earliness") is none
   expect giveaway_in("Ré", "r", "-") is none
+  expect giveaway_in("Re\u{301}", "r", "re") is none
 }
 
 test "an entry's number isn't taken for a stage's" {
