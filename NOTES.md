@@ -28,5 +28,5 @@ SPEC.md is a short brief. These are the readings chosen, for the owner to confir
 - A trial is refused if a stage or a measurement names a variety, ignoring case and punctuation. Varieties that are only numbers are exempt.
 - Stages may be listed in any order, but no two may share a name or a start. The last one never ends, so close a season with a stage that has no measurements.
 - The path doesn't turn in a row that has no usable ground.
-- A wrong key gets `denied` whether or not the trial exists.
+- A request with several faults gets the first of `bad-request`, `denied`, `unknown-trial`, `unknown-stage` and `not-planted`. So a wrong key gets `denied` whether or not the trial exists.
 - Files and keys are read only at startup, and one bad trial stops the server from starting.

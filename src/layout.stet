@@ -21,6 +21,7 @@ pub type Layout {
     times_planted(@plantings, block, entry) == if is_wanted { 1 } else { 0 }
   }
   claim every planting in @plantings { planting.entry < @design.entries.size }
+  claim every planting in @plantings { planting.block < @block_count }
   // Nothing is planted on unusable ground, and no plot is planted twice.
   claim every planting in @plantings { field.is_usable(@design.field, planting.plot) }
   claim @plantings.all_distinct(planting => planting.plot)
@@ -94,6 +95,12 @@ fn search(design: Design) -> Layout fails Problem {
     var slots = draw.blocks(design.seed, design.entries, block_count, gaps)
     spacing.separate(edit slots, design.entries, path, block_size, draw.lot(design.seed, "spacing"))
     plantings = plant(slots, path)
+
+    // Each planting counts itself, so its block and its entry are among those that were drawn.
+    prove every planting in plantings {
+      times_planted(plantings, planting.block, planting.entry) > 0
+    }
+
     if has_no_clash(plantings, design.entries) { return Layout { design, block_count, plantings } }
     if gaps == max_gaps { fail :too_crowded }
     gaps = min(gaps + 1 + gaps / 4, max_gaps)

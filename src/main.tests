@@ -132,6 +132,16 @@ test "a request that can't be answered is told why" {
   })
 }
 
+test "a request with several faults is told of the first, in a fixed order" {
+  with_server(() => {
+    expect ask("NEXT 1 barley 9,9 north scorer guess ripe") == "ERROR 1 bad-request\n"
+    expect ask("NEXT 2 barley 9,9 forward scorer guess ripe") == "ERROR 2 denied\n"
+    expect ask("NEXT 3 barley 9,9 forward {scorer} ripe") == "ERROR 3 unknown-trial\n"
+    expect ask("NEXT 4 wheat 9,9 forward {scorer} ripe") == "ERROR 4 unknown-stage\n"
+    expect ask("NEXT 5 wheat 9,9 forward {scorer} heading") == "ERROR 5 not-planted\n"
+  })
+}
+
 test "a datagram that isn't a request gets no reply" {
   with_server(() => {
     expect ask("ERROR 1 bad-request\n") == ""

@@ -1,12 +1,19 @@
 // The trials that an office runs, and its answer to each datagram. Nothing here changes once the
 // server has started, so a request that's lost or repeated does no harm.
 import ./access { RoleKeys }
-import ./protocol { Reply, Request }
+import ./protocol { Envelope, Reply, Request }
 import ./trial { Trial }
 
 pub data Office { trials: Map<Text, Trial>, keys: RoleKeys }
 
 pub fn Office.respond(self, datagram: [u8], now: Moment) -> Text? {
+  // Every datagram with an id gets a reply with that id, and no other gets any.
+  claim match protocol.parse(datagram) {
+    some(Envelope { id, request: some(request) }) => result == @answer(request, now).line(id)
+    some(Envelope { id, request: none }) => result == Reply.refused(:bad_request).line(id)
+    none => result is none
+  }
+
   envelope = try protocol.parse(datagram)
   reply: Reply = if envelope.request is some(request) {
     @answer(request, now)
@@ -20,6 +27,10 @@ pub fn Office.respond(self, datagram: [u8], now: Moment) -> Text? {
 // A sender's address can be forged, so only a key gets more than a short error.
 fn Office.answer(self, request: Request, now: Moment) -> Reply {
   claim if not @keys.admits(request.role, request.key) { result == :refused(:denied) }
+  claim if @keys.admits(request.role, request.key) and not @trials.has(request.trial) {
+    result == :refused(:unknown_trial)
+  }
+
   claim if @keys.admits(request.role, request.key) and @trials.get(request.trial) is some(found) {
     result == found.answer(request, now)
   }

@@ -22,12 +22,27 @@ pub fn Trial.answer(self, request: Request, now: Moment) -> Reply {
     == ((request.from is some(plot) and not @route.plots.has(plot))
       or (request.stage is some(name)
         and every stage in @layout.design.stages { stage.name != name }))
+
+  // The refusal says which it was. If it's both, the stage is reported.
+  claim if result is :refused(refusal) {
+    is_unknown_stage = request.stage is some(name)
+      and every stage in @layout.design.stages { stage.name != name }
+    if is_unknown_stage { refusal is :unknown_stage } else { refusal is :not_planted }
+  }
+
   claim if result is :end { @route.next(request.from, request.direction) is none }
   claim if result is :plot(stop) {
     @route.next(request.from, request.direction) is some(at)
       and stop.plot == @route.plots[at]
       and stop.label.number == at + 1
       and stop.stage == calendar.stage_for(@layout.design.stages, request.stage, now)
+  }
+
+  // A label names the block that its plot is in.
+  claim if result is :plot(stop) {
+    1 <= stop.label.block <= @layout.block_count and every planting in @layout.plantings {
+      if planting.plot == stop.plot { stop.label.block == planting.block + 1 }
+    }
   }
 
   // A manager is told what really grows in the plot, and a scorer is told no variety.
