@@ -15,12 +15,25 @@ pub spec fn is_complete(slots: [Slot], block_count: Int, entry_count: Int) -> Bo
   }
 }
 
+// Says that the first `block_size` slots are block 0, the next are block 1, and so on.
+pub spec fn is_in_blocks(slots: [Slot], block_size: Int) -> Bool {
+  every at, slot in slots {
+    slot.block * block_size <= at < (slot.block + 1) * block_size
+  }
+}
+
 // Lists the blocks one after another, each with its gaps and in an order of its own.
 pub fn blocks(seed: Str, entries: [Entry], block_count: Size, gaps: Size) -> List<Slot> {
   claim is_complete(result, block_count, entries.size)
+  claim is_in_blocks(result, entries.size + gaps)
 
   var slots = List<Slot>()
-  for block in 0..block_count { slots.append(one_block(seed, entries, block, gaps)) }
+  for block in 0..block_count {
+    invariant slots.size == block * (entries.size + gaps)
+    invariant is_in_blocks(slots, entries.size + gaps)
+
+    slots.append(one_block(seed, entries, block, gaps))
+  }
 
   slots
 }
@@ -28,6 +41,7 @@ pub fn blocks(seed: Str, entries: [Entry], block_count: Size, gaps: Size) -> Lis
 // Sorting by a keyed hash, unlike a seeded shuffle, tells nothing of one block to someone who knows
 // another. It also makes the order of the entries in the file irrelevant.
 fn one_block(seed: Str, entries: [Entry], block: Size, gaps: Size) -> List<Slot> {
+  claim result.size == entries.size + gaps and every slot in result { slot.block == block }
   claim every other: Size, entry: Size {
     is_wanted = other == block and entry < entries.size
     result.count_of(Slot { block: other, entry }) == if is_wanted { 1 } else { 0 }

@@ -11,6 +11,7 @@ pub data Planting { plot: Plot, block: Size, entry: Size }
 pub type Layout {
   pub readonly design: Design,
   pub readonly block_count: Size,
+  pub readonly block_size: Size,  // how many plots of the path each block takes, with its gaps
   pub readonly plantings: List<Planting>,
 }
   // There are as many blocks as were asked for.
@@ -37,6 +38,22 @@ spec fn is_spaced(plantings: [Planting], entries: [Entry]) -> Bool {
     }
   }
 }
+
+// Says that the plantings are in the path's order, and that each block has one stretch of the path
+// to itself: block 0 the first `block_size` plots, block 1 the next, and so on.
+spec fn follows_path(plantings: [Planting], path: [Plot], block_size: Int) -> Bool {
+  is_in_order = every later, b in plantings {
+    every earlier in 0..later {
+      position(path, plantings[earlier].plot) < position(path, b.plot)
+    }
+  }
+
+  is_in_order and every planting in plantings {
+    planting.block * block_size <= position(path, planting.plot) < (planting.block + 1) * block_size
+  }
+}
+
+spec fn position(path: [Plot], plot: Plot) -> Int { path.find(plot) else -1 }
 
 spec fn times_planted(plantings: [Planting], block: Int, entry: Int) -> Int {
   plantings.count(planting => planting.block == block and planting.entry == entry)
@@ -71,6 +88,10 @@ pub Problem is Shown {
 // It may use no clock, file or fresh random number, so that a restart never moves a variety.
 pub fn derive(design: Design) -> Layout fails Problem uses nothing {
   claim if succeeds { result.design == design }
+  claim if succeeds {
+    follows_path(result.plantings, field.path(design.field), result.block_size)
+  }
+
   claim if succeeds and design.sown is some(sown) { result.fingerprint() == sown }
 
   found = search(design)
@@ -82,6 +103,9 @@ pub fn derive(design: Design) -> Layout fails Problem uses nothing {
 // Changing how the gaps grow would move the varieties of trials that are already sown.
 fn search(design: Design) -> Layout fails Problem {
   claim if succeeds { result.design == design }
+  claim if succeeds {
+    follows_path(result.plantings, field.path(design.field), result.block_size)
+  }
 
   path = field.path(design.field)
   fewest_blocks = design.blocks else 1
@@ -101,7 +125,10 @@ fn search(design: Design) -> Layout fails Problem {
       times_planted(plantings, planting.block, planting.entry) > 0
     }
 
-    if has_no_clash(plantings, design.entries) { return Layout { design, block_count, plantings } }
+    if has_no_clash(plantings, design.entries) {
+      return Layout { design, block_count, block_size, plantings }
+    }
+
     if gaps == max_gaps { fail :too_crowded }
     gaps = min(gaps + 1 + gaps / 4, max_gaps)
   }
@@ -142,10 +169,25 @@ fn plant(slots: [Slot], path: [Plot]) -> List<Planting> {
 
   claim every planting in result { path.has(planting.plot) }
   claim result.all_distinct(planting => planting.plot)
+  claim every block_size: Size {
+    if draw.is_in_blocks(slots, block_size) { follows_path(result, path, block_size) }
+  }
 
   var plantings = List<Planting>()
   for at, slot in slots {
+    invariant every planting in plantings {
+      0 <= position(path, planting.plot) < at
+        and slots[position(path, planting.plot)].block == planting.block
+    }
+
+    invariant every later, b in plantings {
+      every earlier in 0..later {
+        position(path, plantings[earlier].plot) < position(path, b.plot)
+      }
+    }
+
     entry = slot.entry else continue
+    prove if at < path.size { position(path, path[at]) == at }
     plantings.push(Planting { plot: path[at], block: slot.block, entry })
   }
 

@@ -44,6 +44,14 @@ test "blocks follow one another along the path" {
   expect laid_out.plantings.map(planting => planting.block) == [0, 0, 0, 1, 1, 1, 2, 2, 2]
 }
 
+test "each block keeps to its stretch of the path when it has gaps and heights to keep apart" {
+  set_time_limit(120s)
+  design = design_of("TUab", ["......", "......", "......"], blocks: 3)
+  laid_out = derive(Design { ..design, seed: "0123456789abcdef{each(0..2)}" })
+  expect laid_out.block_size == 6
+  expect laid_out.plantings.all(planting => planting.plot.row == planting.block + 1)
+}
+
 test "ground is left over when fewer blocks are asked for than fit" {
   expect map_of(design_of("AB", ["..", ".."], blocks: 1))[1] == ".."
 }

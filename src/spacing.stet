@@ -20,7 +20,9 @@ type Canopy { heights: List<Height>, neighbors: List<List<Size>> }
 // Swaps slots within their blocks until nothing clashes, or it gives up. The search sees only
 // heights, so it favors no variety over another of the same height.
 pub fn separate(edit slots: [Slot], entries: [Entry], path: [Plot], block_size: Size, seed: u64) {
+  proved require draw.is_in_blocks(slots, block_size)
   claim is_permutation(slots, old slots)
+  claim draw.is_in_blocks(slots, block_size)
 
   var canopy = Canopy(slots, entries, path), rng = random.new(seed)
   var clashes = canopy.clash_count(), tries = slots.size

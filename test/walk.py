@@ -49,12 +49,30 @@ def walk(trial, direction, role):
     raise AssertionError("the walk didn't end")
 
 
+def serpentine(field):
+    rows = [[f"{r},{c}" for c, mark in enumerate(row, 1) if mark == "."] for r, row in enumerate(field, 1)]
+    return [plot for turn, row in enumerate(filter(None, rows)) for plot in (row[::-1] if turn % 2 else row)]
+
+
+def check_stretches(trial, stops):
+    """Checks that the walk follows the path, and that the labels cut the path into equal stretches."""
+    path = {plot: at for at, plot in enumerate(serpentine(trial["field"]))}
+    positions = [path[plot] for plot, _, _ in stops]
+    assert positions == sorted(positions)
+    labels = [label for _, label, _ in stops]
+    assert any(
+        all(label == f"B{at // size + 1}-{n:03}" for n, (label, at) in enumerate(zip(labels, positions), 1))
+        for size in range(len(trial["entries"]), len(path) + 1)
+    )
+
+
 def check(trial):
     stops = walk(trial, "forward", "manager")
     blind = [(plot, label, "") for plot, label, _ in stops]
     assert walk(trial, "forward", "scorer") == blind
     assert walk(trial, "backward", "scorer") == blind[::-1]
     assert len({plot for plot, _, _ in stops}) == len({label for _, label, _ in stops}) == len(stops)
+    check_stretches(trial, stops)
 
     heights = {entry["name"]: entry["height"] for entry in trial["entries"]}
     blocks, canopy = {}, {}
@@ -75,6 +93,7 @@ def main():
     mixed = ["tall", "medium", "medium", "medium", "short"] * 1000
     trials = [
         trial_of("L" * 32, mixed, ["." * 200] * 100, blocks=4),
+        trial_of("gaps", ["tall", "short"] * 19 + ["tall", "medium"], ["." * 16] * 14, blocks=4),
         json.loads(EXAMPLE.read_text()),
         *map(ragged_trial, range(20)),
     ]
