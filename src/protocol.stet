@@ -1,4 +1,6 @@
 // The text of requests and replies. Each is one line in one datagram.
+part proofs/protocol
+
 import ./access { Role }
 import ./calendar { Stage }
 import ./design { Variety }

@@ -36,6 +36,12 @@ test "no reply is taken for a request" (reply: Reply, id: u32) {
   expect parse(reply.line(id)) is none
 }
 
+test "the plot in a reply can be copied into the next request" (stop: Stop, id: u32) {
+  line = Reply.plot(stop).line(id)
+  copied = line.words().list()[2].strip_prefix("plot=") else panic("the plot comes after the id")
+  expect parse("NEXT 7 wheat {copied} forward scorer k")?.request?.from == stop.plot
+}
+
 test "no datagram makes the parser panic" (bytes: List<u8>) {
   _ = parse(bytes)
   _ = parse(concat(["NEXT 1 wheat ", bytes]))

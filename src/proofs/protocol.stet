@@ -1,0 +1,100 @@
+// Proves that a walk survives being written as text.
+part of protocol
+
+// A handheld that copies what follows "plot=" in a reply into its next request is understood to be
+// in the plot that it was sent to.
+pub proof fn a_plot_reads_back(
+  stop: Stop,
+  id: u32,
+  copied: Str,
+  next_id: u32,
+  next: Request,
+  datagram: Str,
+) {
+  require Reply.plot(stop).line(id).word_list().get(2) == some("plot=" + copied.bytes)
+  require datagram.word_list() == request_words(next_id, next, copied)
+  claim parse(datagram) == Envelope { id: next_id, request: Request { ..next, from: stop.plot } }
+
+  a_reply_gives_its_plot_and_label(stop, id)
+  prove copied.bytes == ("plot=" + copied.bytes)[5..]
+  prove copied.bytes == plot_word(stop.plot)
+  a_request_reads_back(Request { ..next, from: stop.plot }, next_id, datagram)
+}
+
+// Every well-formed request is accepted, and read as it was meant, however it's spaced.
+pub proof fn a_request_reads_back(request: Request, id: u32, datagram: Str) {
+  require datagram.word_list() == request_words(id, request, from_word(request.from))
+  claim parse(datagram) == Envelope { id, request }
+
+  number_reads_back(id, 0)
+  if request.from is some(plot) {
+    prove plot_word(plot).has(',')
+    number_reads_back(plot.row, 0)
+    number_reads_back(plot.column, 0)
+    cut_join(decimal(plot.row), ',', decimal(plot.column))
+  }
+}
+
+pub proof fn a_reply_gives_its_plot_and_label(stop: Stop, id: u32) {
+  claim [
+    "PLOT",
+    decimal(id),
+    "plot=" + plot_word(stop.plot),
+    "label=" + label_word(stop.label),
+  ].is_prefix_of(Reply.plot(stop).line(id).word_list())
+
+  line = Reply.plot(stop).line(id).bytes
+  plot = "plot=" + plot_word(stop.plot)
+  label = "label=" + label_word(stop.label)
+  start = "PLOT " + decimal(id) + " " + plot + " " + label + " "
+  prove start.is_prefix_of(line)
+  rest = line[start.size..]
+  prove line == "PLOT" + " " + (decimal(id) + " " + (plot + " " + (label + " " + rest)))
+  first_word(label, rest)
+  first_word(plot, label + " " + rest)
+  first_word(decimal(id), plot + " " + (label + " " + rest))
+  first_word("PLOT", decimal(id) + " " + (plot + " " + (label + " " + rest)))
+}
+
+// The words of a request as README.md gives them, with `from` as its PLOT.
+spec fn request_words(id: u32, request: Request, from: [u8]) -> [[u8]] {
+  Request { trial, direction, role, key, stage, .. } = request
+  ["NEXT", decimal(id), trial.bytes, from, direction.name.bytes, role.name.bytes, key.bytes]
+    + if stage is some(name) { [name.bytes] } else { [] }
+}
+
+spec fn from_word(from: Plot?) -> [u8] {
+  if from is some(plot) { plot_word(plot) } else { "start" }
+}
+
+spec fn plot_word(plot: Plot) -> [u8] { decimal(plot.row) + "," + decimal(plot.column) }
+
+spec fn label_word(label: Label) -> [u8] {
+  "B" + signed_decimal(label.block) + "-" + zero_padded(label.number, 3)
+}
+
+proof fn first_word(word: [u8], rest: [u8]) {
+  require word.size > 0, every byte in word { byte > ' ' }
+  claim (word + " " + rest).word_list() == [word] + rest.word_list()
+
+  text = word + " " + rest
+  prove text.word_start(0) == 0
+  prove text[word.size] == ' '
+  prove text.word_end(1) == word.size
+  prove text[word.size..] == " " + rest
+  space_is_skipped(rest)
+}
+
+proof fn space_is_skipped(text: [u8]) {
+  claim (" " + text).word_list() == text.word_list()
+
+  spaced = " " + text
+  start = text.word_start(0)
+  prove spaced.word_start(0) == start + 1
+  if start < text.size {
+    end = text.word_end(start + 1)
+    prove spaced.word_end(start + 2) == end + 1
+    prove spaced[start + 1..end + 1] == text[start..end]
+    prove spaced[end + 1..] == text[end..]
+  }
+}
