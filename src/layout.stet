@@ -116,9 +116,8 @@ fn search(design: Design) -> Layout fails Problem {
   loop {
     block_size = design.entries.size + gaps
     block_count = design.blocks else (path.size / block_size)
-    var slots = draw.blocks(design.seed, design.entries, block_count, gaps)
-    spacing.separate(edit slots, design.entries, path, block_size, draw.lot(design.seed, "spacing"))
-    plantings = plant(slots, path)
+    drawn = draw.blocks(design.seed, design.entries, block_count, gaps)
+    plantings = plant(spaced(drawn, design.entries, path, block_size, design.seed), path)
 
     // Each planting counts itself, so its block and its entry are among those that were drawn.
     prove every planting in plantings {
@@ -132,6 +131,26 @@ fn search(design: Design) -> Layout fails Problem {
     if gaps == max_gaps { fail :too_crowded }
     gaps = min(gaps + 1 + gaps / 4, max_gaps)
   }
+}
+
+// Reorders each block so as to keep tall from short, if it can.
+fn spaced(
+  drawn: [Slot],
+  entries: [Entry],
+  path: [Plot],
+  block_size: Size,
+  seed: Str,
+) -> List<Slot> {
+  claim is_permutation(result, drawn)
+  claim if draw.is_in_blocks(drawn, block_size) { draw.is_in_blocks(result, block_size) }
+
+  order = spacing.order(heights_of(drawn, entries), path, block_size, draw.lot(seed, "spacing"))
+  order.map(from => drawn[from])
+}
+
+// A gap clashes with nothing, just as a medium variety doesn't.
+fn heights_of(slots: [Slot], entries: [Entry]) -> List<Height> {
+  slots.map(slot => if slot.entry is some(at) { entries[at].height } else { :medium })
 }
 
 fn has_no_clash(plantings: [Planting], entries: [Entry]) -> Bool {

@@ -2,8 +2,7 @@
 // simulated annealing in whole numbers, so that every machine finds the same order. Changing any of
 // it would move the varieties of trials that are already sown.
 import random
-import ./design { Entry, Height }
-import ./draw { Slot }
+import ./design { Height }
 import ./field { Plot }
 
 // As a round cools, it accepts a swap that makes things worse one time in this many for each clash
@@ -17,39 +16,43 @@ const max_tries = 200_000
 // The height at each position of the path, and the positions that touch it.
 type Canopy { heights: List<Height>, neighbors: List<List<Size>> }
 
-// Swaps slots within their blocks until nothing clashes, or it gives up. The search sees only
-// heights, so it favors no variety over another of the same height.
-pub fn separate(edit slots: [Slot], entries: [Entry], path: [Plot], block_size: Size, seed: u64) {
-  proved require draw.is_in_blocks(slots, block_size)
-  claim is_permutation(slots, old slots)
-  claim draw.is_in_blocks(slots, block_size)
+// Swaps places within their blocks until nothing clashes, or it gives up. For each position of the
+// path, returns the index of the height that goes there. It's told nothing about varieties, so it
+// can't favor or give away one among those of the same height.
+pub fn order(heights: [Height], path: [Plot], block_size: Size, seed: u64) -> List<Size> {
+  claim is_permutation(result, List.filled_by(heights.size, at => Size(at)))
+  claim if block_size > 0 {
+    every at, from in result { from / block_size == at / block_size }
+  }
 
-  var canopy = Canopy(slots, entries, path), rng = random.new(seed)
-  var clashes = canopy.clash_count(), tries = slots.size
-  while tries <= 4 * max(max_tries, max_tries_per_slot * slots.size) {
+  var sources = List.filled_by(heights.size, at => Size(at))
+  var canopy = Canopy(heights, path), rng = random.new(seed)
+  var clashes = canopy.clash_count(), tries = heights.size
+  while tries <= 4 * max(max_tries, max_tries_per_slot * heights.size) {
     for odds in odds_against {
       for _ in 0..tries {
-        if clashes == 0 { return }
-        a = rng.below(slots.size)
+        if clashes == 0 { return sources }
+        a = rng.below(heights.size)
         b = a - a % block_size + rng.below(block_size)
         added = canopy.try_swap(a, b, odds, edit rng) else continue
-        slots.swap(a, b)
+        sources.swap(a, b)
         clashes += added
       }
     }
 
     tries *= 4
   }
+
+  sources
 }
 
-// A gap clashes with nothing, just as a medium variety doesn't.
-fn Canopy.new(slots: [Slot], entries: [Entry], path: [Plot]) -> Canopy {
-  plots = path[..slots.size]
+fn Canopy.new(heights: [Height], path: [Plot]) -> Canopy {
+  plots = path[..heights.size]
   var positions = Map<Plot, Size>()
   for at, plot in plots { positions[plot] = at }
 
   Canopy {
-    heights: slots.map(slot => if slot.entry is some(at) { entries[at].height } else { :medium }),
+    heights: copy heights,
     neighbors: plots.map(plot => plot.neighbors().filter_map(other => positions.get(other))),
   }
 }
