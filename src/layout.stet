@@ -1,4 +1,6 @@
 // Which variety grows in which plot.
+part proofs/layout
+
 import ./design { Design, Entry, Height }
 import ./draw { Slot }
 import ./field { Plot }
@@ -179,6 +181,14 @@ fn has_no_clash(plantings: [Planting], entries: [Entry]) -> Bool {
   true
 }
 
+spec fn planted(slots: [Slot], path: [Plot]) -> [Planting] {
+  last = slots.last() else return []
+  before = planted(slots[..slots.size - 1], path)
+  entry = last.entry else return before
+  plot = path.get(slots.size - 1) else return before
+  before + [Planting { plot, block: last.block, entry }]
+}
+
 // Puts each slot but a gap on the plot at the same position of the path.
 fn plant(slots: [Slot], path: [Plot]) -> List<Planting> {
   proved require path.all_distinct(plot => plot)
@@ -186,6 +196,7 @@ fn plant(slots: [Slot], path: [Plot]) -> List<Planting> {
     times_planted(result, block, entry) == slots.count_of(Slot { block, entry })
   }
 
+  claim result == planted(slots, path)
   claim every planting in result { path.has(planting.plot) }
   claim result.all_distinct(planting => planting.plot)
   claim every block_size: Size {
