@@ -3,6 +3,7 @@
 ## Open questions
 SPEC.md is a short brief. These are the readings chosen, for the owner to confirm.
 
+- **Should a variety that's alone in its height be refused?** It isn't, though the brief's two wishes conflict there. If one tall variety grows among short ones, its plots are the ones with only gaps around them, so a scorer can link them from the replies alone, before anything has come up. Hiding that would take decoy gaps, which would move sown trials.
 - **Who may see a variety?** The brief names only the scorer's role. Someone has to sow the field, so there's a second role, the manager, who is told the variety. A role that anyone could claim would end the blinding, so each role has a key.
 - **Should leftover ground hold an incomplete block?** It doesn't. Every block is complete, and ground that's left over isn't planted.
 - **How far is "away"?** A tall and a short variety never share a side or a corner. Medium varieties may grow beside either.
@@ -20,7 +21,8 @@ SPEC.md is a short brief. These are the readings chosen, for the owner to confir
 
 ## Other rules
 - Keeping tall from short makes varieties of one height cluster, often on one side of a tight field. The draw is even among varieties of the same height, but isn't an unrestricted randomization.
-- The blinding covers what the server says. A scorer can still see the plants' heights and the gaps, so a variety that's alone in its height can be recognized.
+- The blinding hides a variety only among those of its height. A scorer can see the plants' heights, and can often work out which plots share a height from the gaps in the replies. So a variety that's alone in its height can be recognized.
+- Trials with the same seed put the varieties that they share in the same order in each block's draw, so knowing one unblinds the other. That isn't refused.
 - Every block has the same number of gaps. Spare plots that can't be shared out evenly aren't used.
 - The order of the entries, and the trial's name, don't affect the layout.
 - A seed's characters are counted as a reader sees them, so a letter and its accent are one.

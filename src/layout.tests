@@ -19,14 +19,16 @@ fn design_of(letters: Str, rows: [Row], blocks: Size? = none) -> Design {
 }
 
 // Returns the outline with each planted plot replaced by its variety's letter.
-fn map_of(design: Design) -> List<Text> {
+fn drawing(design: Design, plantings: [Planting]) -> List<Text> {
   var rows = design.field.map(row => copy row.bytes)
-  for planting in derive(design).plantings {
+  for planting in plantings {
     rows[planting.plot.row - 1][planting.plot.column - 1] = design.entries[planting.entry].name[0]
   }
 
   rows.map(row => row.utf8_lossy())
 }
+
+fn map_of(design: Design) -> List<Text> { drawing(design, derive(design).plantings) }
 
 // If this fails, the change would move the varieties of trials that are already sown.
 test "a seed always gives the same layout" {
@@ -178,5 +180,36 @@ test "once a trial is sown, a new height is refused just when it would move a va
     expect map_of(sown) == map_of(design)
   } else {
     expect derive(sown) fails :not_as_sown
+  }
+}
+
+// One try of the search, for two blocks that each have a row of five with one gap. So few blocks
+// need few swaps, where a long search would shuffle away any bias in the draw.
+fn rows_with_a_gap(seed: Str) -> List<Text> {
+  design = design_of("TUMa", [".....", "", "....."])
+  path = field.path(design.field)
+  drawn = draw.blocks(seed, design.entries, block_count: 2, gaps: 1)
+  drawing(design, plant(spaced(drawn, design.entries, path, block_size: 5, seed), path))
+}
+
+// The scorer is granted all that NOTES.md admits, which is the gaps and each plot's height.
+test "wherever the gaps fall, they don't tell apart two varieties of one height, or link their plots" {
+  set_time_limit(120s)
+  var tosses = Map<(Text, Text), List<Bool>>()
+  for number in 0..3000 {
+    rows = rows_with_a_gap("seed {number}")
+    t_leads = rows.map(row => not row.cut('T').0.has('U'))
+    for look in ["any", rows[0].replace("U", "T")] {
+      tosses.get_or_insert((look, "T comes before U"), []).push(t_leads[0])
+      tosses.get_or_insert((look, "both blocks have one order"), []).push(t_leads[0] == t_leads[2])
+    }
+  }
+
+  // There are 18 ways for a row to look.
+  expect tosses.size == 2 * (1 + 18)
+  for _, results in tosses {
+    // Heads and tails differ by at most four standard deviations.
+    lead = 2 * results.count(is_heads => is_heads) - results.size
+    expect lead * lead <= 16 * results.size
   }
 }
