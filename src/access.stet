@@ -25,6 +25,8 @@ pub fn RoleKeys.of(scorer_key: Str, manager_key: Str) -> RoleKeys? {
 }
 
 pub fn RoleKeys.admits(self, role: Role, key: Str) -> Bool {
+  claim result == (sha256.sha256(key) == if role is :manager { @manager } else { @scorer })
+
   expected = match role {
     :scorer => @scorer
     :manager => @manager

@@ -96,9 +96,23 @@ pub fn derive(design: Design) -> Layout fails Problem uses nothing {
 
   claim if succeeds and design.sown is some(sown) { result.fingerprint() == sown }
 
+  // A sown trial is refused only if its layout has changed.
+  claim if search(design) returns laid_out
+      and (design.sown is none or design.sown == laid_out.fingerprint()) {
+    succeeds and identical(result, laid_out)
+  }
+
   found = search(design)
   if design.sown is some(sown) and found.fingerprint() != sown { fail :not_as_sown }
   found
+}
+
+spec fn has_room(design: Design, path: [Plot]) -> Bool {
+  (design.blocks else 1) * design.entries.size <= path.size
+}
+
+spec fn mixes_tall_and_short(entries: [Entry]) -> Bool {
+  entries.any(entry => entry.height is :tall) and entries.any(entry => entry.height is :short)
 }
 
 // Tries blocks with no gaps first, and then with more and more, until one try has no clash.
@@ -107,6 +121,11 @@ fn search(design: Design) -> Layout fails Problem {
   claim if succeeds { result.design == design }
   claim if succeeds {
     follows_path(result.plantings, field.path(design.field), result.block_size)
+  }
+
+  // A field that's big enough is refused, or given gaps, only if there are heights to keep apart.
+  claim if has_room(design, field.path(design.field)) and not mixes_tall_and_short(design.entries) {
+    succeeds and result.block_size == design.entries.size
   }
 
   path = field.path(design.field)

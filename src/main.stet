@@ -13,6 +13,13 @@ import ./layout
 import ./office { Office }
 import ./trial { Trial }
 
+// Nothing is sent but the office's answers, so the claims about those cover every datagram.
+claim never uses Udp except [net.listen_udp, Udp.receive, Udp.reply]
+
+claim before Udp.reply(_, _, bytes) {
+  any Office.respond(_, _, _) returned some(line) { bytes == line.bytes }
+}
+
 const max_request_size = 512
 
 // Tells handhelds which plot of a crop trial comes next.
@@ -41,6 +48,9 @@ fn load_trials(files: [cli.File]) -> Map<Text, Trial> {
 }
 
 fn lay_out(given: Design) -> Trial {
+  claim if succeeds { result.layout.design == given and given.giveaway() is none }
+  claim if succeeds and given.sown is some(sown) { result.layout.fingerprint() == sown }
+
   if given.giveaway() is some(word) {
     fail config.exit_error(2, "{given.name}: scorers would be sent {word}, which names a variety")
   }
@@ -70,6 +80,14 @@ fn serve(socket: net.Socket, served: Office) -> Bool {
     limits: tasks.request_limits,
     () => next_datagram(socket),
     datagram => {
+      // A handheld is sent only the office's answer to its own datagram.
+      claim before Udp.reply(_, to, bytes) {
+        identical(to, datagram.sender)
+          and any Office.respond(_, asked, _) returned some(line) {
+            asked == datagram.bytes and bytes == line.bytes
+          }
+      }
+
       reply = served.respond(datagram.bytes, Clock.now()) else return
 
       // A handheld asks again if its reply is lost.

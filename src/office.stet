@@ -7,6 +7,8 @@ import ./trial { Trial }
 pub data Office { trials: Map<Text, Trial>, keys: RoleKeys }
 
 pub fn Office.respond(self, datagram: [u8], now: Moment) -> Text? {
+  claim never panics
+
   // Every datagram with an id gets a reply with that id, and no other gets any.
   claim match protocol.parse(datagram) {
     some(Envelope { id, request: some(request) }) => result == @answer(request, now).line(id)
