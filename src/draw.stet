@@ -30,7 +30,6 @@ pub fn blocks(seed: Str, entries: [Entry], block_count: Size, gaps: Size) -> Lis
   var slots = List<Slot>()
   for block in 0..block_count {
     invariant slots.size == block * (entries.size + gaps)
-    invariant is_in_blocks(slots, entries.size + gaps)
 
     slots.append(one_block(seed, entries, block, gaps))
   }

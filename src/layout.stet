@@ -229,14 +229,7 @@ fn plant(slots: [Slot], path: [Plot]) -> List<Planting> {
         and slots[position(path, planting.plot)].block == planting.block
     }
 
-    invariant every later, b in plantings {
-      every earlier in 0..later {
-        position(path, plantings[earlier].plot) < position(path, b.plot)
-      }
-    }
-
     entry = slot.entry else continue
-    prove if at < path.size { position(path, path[at]) == at }
     plantings.push(Planting { plot: path[at], block: slot.block, entry })
   }
 

@@ -27,7 +27,6 @@ pub proof fn gaps_show_only_heights(
     prove heights_of(a, a_entries) == heights_of(b, b_entries)
     planted_alike(a_slots, a_entries, b_slots, b_entries, path)
     spaced_alike(planted(a_slots, path), a_entries, planted(b_slots, path), b_entries)
-    spaced_alike(planted(b_slots, path), b_entries, planted(a_slots, path), a_entries)
   }
 }
 
@@ -62,5 +61,5 @@ proof fn planted_alike(a: [Slot], a_entries: [Entry], b: [Slot], b_entries: [Ent
 
 proof fn spaced_alike(a: [Planting], a_entries: [Entry], b: [Planting], b_entries: [Entry]) {
   require grow_alike(a, a_entries, b, b_entries)
-  claim if is_spaced(a, a_entries) { is_spaced(b, b_entries) }
+  claim is_spaced(a, a_entries) == is_spaced(b, b_entries)
 }

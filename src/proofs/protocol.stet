@@ -16,8 +16,6 @@ pub proof fn a_plot_reads_back(
   claim parse(datagram) == Envelope { id: next_id, request: Request { ..next, from: stop.plot } }
 
   a_reply_gives_its_plot_and_label(stop, id)
-  prove copied.bytes == ("plot=" + copied.bytes)[5..]
-  prove copied.bytes == plot_word(stop.plot)
   a_request_reads_back(Request { ..next, from: stop.plot }, next_id, datagram)
 }
 
@@ -28,7 +26,6 @@ pub proof fn a_request_reads_back(request: Request, id: u32, datagram: Str) {
 
   number_reads_back(id, 0)
   if request.from is some(plot) {
-    prove plot_word(plot).has(',')
     number_reads_back(plot.row, 0)
     number_reads_back(plot.column, 0)
     cut_join(decimal(plot.row), ',', decimal(plot.column))
@@ -50,10 +47,14 @@ pub proof fn a_reply_gives_its_plot_and_label(stop: Stop, id: u32) {
   prove start.is_prefix_of(line)
   rest = line[start.size..]
   prove line == "PLOT" + " " + (decimal(id) + " " + (plot + " " + (label + " " + rest)))
-  first_word(label, rest)
-  first_word(plot, label + " " + rest)
-  first_word(decimal(id), plot + " " + (label + " " + rest))
-  first_word("PLOT", decimal(id) + " " + (plot + " " + (label + " " + rest)))
+
+  // Each of the four words is followed by a space, so it's split off whole.
+  prove line.word_list() == ["PLOT", decimal(id), plot, label] + rest.word_list() by {
+    first_word("PLOT", decimal(id) + " " + (plot + " " + (label + " " + rest)))
+    first_word(decimal(id), plot + " " + (label + " " + rest))
+    first_word(plot, label + " " + rest)
+    first_word(label, rest)
+  }
 }
 
 // The words of a request as README.md gives them, with `from` as its PLOT.
@@ -76,25 +77,4 @@ spec fn label_word(label: Label) -> [u8] {
 proof fn first_word(word: [u8], rest: [u8]) {
   require word.size > 0, every byte in word { byte > ' ' }
   claim (word + " " + rest).word_list() == [word] + rest.word_list()
-
-  text = word + " " + rest
-  prove text.word_start(0) == 0
-  prove text[word.size] == ' '
-  prove text.word_end(1) == word.size
-  prove text[word.size..] == " " + rest
-  space_is_skipped(rest)
-}
-
-proof fn space_is_skipped(text: [u8]) {
-  claim (" " + text).word_list() == text.word_list()
-
-  spaced = " " + text
-  start = text.word_start(0)
-  prove spaced.word_start(0) == start + 1
-  if start < text.size {
-    end = text.word_end(start + 1)
-    prove spaced.word_end(start + 2) == end + 1
-    prove spaced[start + 1..end + 1] == text[start..end]
-    prove spaced[end + 1..] == text[end..]
-  }
 }
