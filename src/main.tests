@@ -142,6 +142,13 @@ test "a request with several faults is told of the first, in a fixed order" {
   })
 }
 
+test "a request that isn't UTF-8 is refused, and not ignored" {
+  with_server(() => {
+    in_latin_1 = concat(["NEXT 1 wheat start forward {scorer} ", [u8(0xe9)], "piaison"])
+    expect write_bytes("handheld", in_latin_1, 1s).bytes().utf8_lossy() == "ERROR 1 bad-request\n"
+  })
+}
+
 test "a datagram that isn't a request gets no reply" {
   with_server(() => {
     expect ask("ERROR 1 bad-request\n") == ""
