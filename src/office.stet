@@ -10,6 +10,7 @@ pub fn Office.respond(self, datagram: [u8], now: Moment) -> Text? {
   claim never panics
 
   // Every datagram with an id gets a reply with that id, and no other gets any.
+  claim (result is none) == (protocol.id_of(datagram) is none)
   claim match protocol.parse(datagram) {
     some(Envelope { id, request: some(request) }) => result == @answer(request, now).line(id)
     some(Envelope { id, request: none }) => result == Reply.refused(:bad_request).line(id)

@@ -35,9 +35,18 @@ pub type Reply = plot(Stop) | end | refused(Refusal)
 // The id comes back in the reply, so that a handheld can tell it from a late or repeated one.
 pub data Envelope { id: u32, request: Request? }
 
+// The id of a datagram that begins with "NEXT" and a number below 2^32, whatever bytes follow.
+pub spec fn id_of(datagram: [u8]) -> u32? {
+  words = datagram.word_list()
+  if words.size < 2 or words[0] != "NEXT" { return none }
+  u32.of(try words[1].parse_digits(10))
+}
+
 // Returns none unless the datagram begins with "NEXT" and an id. Nothing else gets a reply, or two
 // servers could keep answering each other's errors.
 pub fn parse(datagram: [u8]) -> Envelope? {
+  claim result?.id == id_of(datagram)
+
   words = (try datagram.utf8()).words().list()
   ["NEXT", id, ..] = words[..] else return none
   Envelope { id: try u32.of(try id.parse_digits(10)), request: parse_request(words[2..]) }
