@@ -47,25 +47,25 @@ pub spec fn id_of(datagram: [u8]) -> u32? {
 pub fn parse(datagram: [u8]) -> Envelope? {
   claim result?.id == id_of(datagram)
 
-  words = (try datagram.utf8()).words().list()
+  words = datagram.words().list()
   ["NEXT", id, ..] = words[..] else return none
   Envelope { id: try u32.of(try id.parse_digits(10)), request: parse_request(words[2..]) }
 }
 
-fn parse_request(words: [Str]) -> Request? {
+fn parse_request(words: [[u8]]) -> Request? {
   [trial, from, direction, role, key, ..] = words else return none
   if words.size > 6 { return none }
   Request {
-    trial,
+    trial: try trial.utf8(),
     from: if from == "start" { none } else { try parse_plot(from) },
-    direction: try Direction.from_name(direction),
-    role: try Role.from_name(role),
-    key,
-    stage: words.get(5),
+    direction: try Direction.from_name(try direction.utf8()),
+    role: try Role.from_name(try role.utf8()),
+    key: try key.utf8(),
+    stage: if words.get(5) is some(stage) { try stage.utf8() } else { none },
   }
 }
 
-fn parse_plot(word: Str) -> Plot? {
+fn parse_plot(word: [u8]) -> Plot? {
   (row, column) = word.cut(',')
   Plot {
     row: try Size.of(try row.parse_digits(10)),
