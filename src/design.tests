@@ -28,11 +28,22 @@ test "typographic punctuation in a variety's name doesn't hide it" {
   expect giveaway_in(variety, "heading", "vs-kings-gold") == "vs-kings-gold"
 }
 
+test "a variety is named even though a measurement can't have its accents" {
+  expect giveaway_in("Désirée", "heading", "vs-desiree") == "vs-desiree"
+  expect giveaway_in("Müller", "heading", "vs-mueller") == "vs-mueller"
+  expect giveaway_in("Re\u{301}", "r", "re") == "re"
+}
+
+test "a variety is named where only a capital or a digit sets it apart" {
+  word: Word = each("heightVsAlder", "AlderRust", "alder2")
+  expect giveaway_in("Alder", "heading", word) == word
+}
+
 test "part of a name, or a name inside a longer word, gives nothing away" {
   expect giveaway_in("Birch Gold", "birch", "gold") is none
   expect giveaway_in("Ear", "early", "earliness") is none
   expect giveaway_in("Ré", "r", "-") is none
-  expect giveaway_in("Re\u{301}", "r", "re") is none
+  expect giveaway_in("Re\u{301}", "r", "-") is none
 }
 
 test "an entry's number isn't taken for a stage's" {
