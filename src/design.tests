@@ -39,6 +39,54 @@ test "a variety is named where only a capital or a digit sets it apart" {
   expect giveaway_in("Alder", "heading", word) == word
 }
 
+// A syllable as a breeder writes it, and two ways to type it with only ASCII.
+table Syllable | written: Str | bare: Str | spelled_out: Str {
+  plain        | "ka"         | "ka"      | "ka"
+  acute        | "dé"         | "de"      | "de"
+  combining    | "re\u{301}"  | "re"      | "re"
+  tilde        | "ña"         | "na"      | "na"
+  stacked      | "việ"        | "vie"     | "vie"
+  a_umlaut     | "Än"         | "an"      | "aen"
+  o_umlaut     | "lo\u{308}"  | "lo"      | "loe"
+  u_umlaut     | "mü"         | "mu"      | "mue"
+  slash        | "sø"         | "so"      | "soe"
+  ring         | "gå"         | "ga"      | "gaa"
+  stroke       | "Łu"         | "lu"      | "lu"
+  sharp_s      | "iß"         | "iss"     | "iss"
+  ligature     | "œn"         | "oen"     | "oen"
+  full_width   | "Ａｌ"       | "al"      | "al"
+  apostrophe   | "gʼs"        | "gs"      | "gs"
+  trademark    | "ol™"        | "ol"      | "ol"
+}
+
+type Style = kebab | upper_snake | camel
+
+fn Style.join(self, words: [Text]) -> Text {
+  match self {
+    :kebab => words.join("-")
+    :upper_snake => words.join("_").upper_ascii()
+    :camel => words.map(word => word[..1].upper_ascii() + word[1..]).join("")
+  }
+}
+
+type Name = List<(Syllable, Syllable)> where 1 <= it.size <= 2
+
+test "a name is spotted however it's typed" (name: Name, is_spelled_out: Bool, style: Style) {
+  variety = Variety(name.map(((a, b)) => "{a.written}{b.written}").join(" "))
+  typed = name.map(((a, b)) => {
+    if is_spelled_out { "{a.spelled_out}{b.spelled_out}" } else { "{a.bare}{b.bare}" }
+  })
+
+  for before in ["", "vs", "GS", "7"] {
+    for after in ["", "rust", "2"] {
+      words: List<Text> = [before] + typed + [after]
+      word = Word(style.join(words.filter(word => not word.is_empty())))
+      expect giveaway_in(variety, "heading", word) == word
+      expect giveaway_in(variety, word, "rust") == word
+    }
+  }
+}
+
 test "part of a name, or a name inside a longer word, gives nothing away" {
   expect giveaway_in("Birch Gold", "birch", "gold") is none
   expect giveaway_in("Ear", "early", "earliness") is none
