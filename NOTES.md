@@ -27,7 +27,7 @@ SPEC.md is a short brief. These are the readings chosen, for the owner to confir
 - The order of the entries, and the trial's name, don't affect the layout.
 - A seed's characters are counted as a reader sees them, so a letter and its accent are one.
 - Variety names that differ only in case count as the same variety.
-- A trial is refused if a stage or a measurement names a variety, ignoring case and punctuation. Varieties that are only numbers are exempt.
+- A trial is refused if a stage or a measurement names a variety, ignoring case, accents and punctuation, so `vs-mueller` and `daysAfterMuller` both name `Müller`. Varieties that are only numbers are exempt, and a name of one letter counts only if `-` or `_` sets it apart.
 - Stages may be listed in any order, but no two may share a name or a start. The last one never ends, so close a season with a stage that has no measurements.
 - The path doesn't turn in a row that has no usable ground.
 - A request with several faults gets the first of `bad-request`, `denied`, `unknown-trial`, `unknown-stage` and `not-planted`. So a wrong key gets `denied` whether or not the trial exists.

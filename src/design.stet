@@ -1,5 +1,6 @@
 // A trial's design, as its file gives it.
 import json { Json }
+import text_search
 import unicode
 import ./calendar { Calendar }
 import ./field { Row }
@@ -46,8 +47,8 @@ pub data Design is Json {
 // Scorers are sent the names of stages and measurements, so returns one that names a variety, if
 // there is one. A variety that's only a number doesn't count, since stages are often numbered.
 pub fn Design.giveaway(self) -> Word? {
-  varieties =
-    Set.of(@entries.map(entry => squeezed(entry.name)).filter(name => name.to_u64() is none))
+  names = @entries.flat_map(entry => spellings(entry.name))
+  varieties = Set.of(names.filter(name => name.to_u64() is none))
   for stage in @stages {
     for word in [stage.name] + stage.measurements {
       if phrases(word).any(phrase => varieties.has(phrase)) { return word }
@@ -57,10 +58,20 @@ pub fn Design.giveaway(self) -> Word? {
   none
 }
 
-// "Birch Gold" becomes "birchgold".
+// A word can't have accents, so "Müller" would be typed as "muller" or "mueller".
+fn spellings(name: Variety) -> List<Text> {
+  var spelled_out = unicode.nfc(unicode.lower(name))
+  for (letter, typed) in [("ä", "ae"), ("ö", "oe"), ("ü", "ue"), ("ø", "oe"), ("å", "aa")] {
+    spelled_out = spelled_out.replace(letter, typed)
+  }
+
+  [squeezed(name), squeezed(spelled_out)]
+}
+
+// "Blé d’Or" becomes "bledor".
 fn squeezed(name: Str) -> Text {
   var kept = ""
-  for char in name.lower_ascii().chars {
+  for char in text_search.fold(name).chars {
     is_filler = char.is_space()
       or unicode.is_punctuation_or_symbol(char)
       or unicode.is_default_ignorable(char)
@@ -70,8 +81,29 @@ fn squeezed(name: Str) -> Text {
   kept
 }
 
-// "vs-Birch" has the phrases "vs", "vsbirch" and "birch".
+// One letter counts only if "-" or "_" sets it apart, or a variety "V" would rule out a stage "V6".
 fn phrases(word: Word) -> List<Text> {
+  runs(word) + runs(hyphenated(word)).filter(phrase => phrase.size > 1)
+}
+
+// "NDVIOfBirch2" becomes "NDVI-Of-Birch-2".
+fn hyphenated(word: Word) -> Text {
+  var parted = ""
+  for at, byte in word.bytes {
+    if word.get(at - 1) is some(before) {
+      is_capitalized =
+        byte is 'A'..='Z' and (before is 'a'..='z' or word.get(at + 1) is some('a'..='z'))
+      if is_capitalized or byte.is_digit() != before.is_digit() { parted.push('-') }
+    }
+
+    parted.push_char(Char(byte))
+  }
+
+  parted
+}
+
+// "vs-Birch" has the runs "vs", "vsbirch" and "birch".
+fn runs(word: Str) -> List<Text> {
   parts = word.replace("_", "-")
     .split('-')
     .map(part => squeezed(part))

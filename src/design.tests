@@ -94,8 +94,16 @@ test "part of a name, or a name inside a longer word, gives nothing away" {
   expect giveaway_in("Re\u{301}", "r", "-") is none
 }
 
+test "capitals and digits don't make a name out of a longer word, or out of one letter" {
+  expect giveaway_in("Ear", "EARLY", "daysToEarliness") is none
+  expect giveaway_in("V1", "V12", "rust") is none
+  expect giveaway_in(each("V", "H"), "V6", "pH") is none
+  expect giveaway_in("V", "V6", "vs-V") == "vs-V"
+}
+
 test "an entry's number isn't taken for a stage's" {
   expect giveaway_in("31", "gs-31", "31") is none
+  expect giveaway_in("31", "GS31", "rust") is none
 }
 
 test "a seed needs 16 characters, however each is encoded" {
