@@ -43,14 +43,14 @@ fn ask(request: Str, handheld: Str = "handheld") -> Text {
   write_bytes(handheld, request, 1s).bytes().utf8_lossy()
 }
 
-// Returns what the server says when it refuses to start with this trial.
+// Returns what the server says when it refuses to start. The trial is in trial.json.
 fn refusal_of(trial: Str, files: Str = "trial.json", keys: [Text] = both_keys) -> Text {
   var message = ""
   scenarios.run(
     main,
     autostart: false,
     settings: keys.map(key => key[..]),
-    files: [("trial.json", trial)],
+    files: [("trial.json", trial), ("wheat.json", wheat)],
     () => {
       ended = run_command("--listen 127.0.0.1:8090 {files}")
       expect ended.exit_code == 2
@@ -172,6 +172,11 @@ test "the server doesn't start without sound trials" {
   expect refusal_of(wheat.replace(`"field"`, `"sown": "0", "field"`)).contains("that was sown")
   crowded = wheat.replace("medium", "short").replace(`"..."]`, `".."]`)
   expect refusal_of(crowded).contains("found no way to keep tall varieties from short ones")
+}
+
+test "a trial that's copied for a second site needs a seed of its own" {
+  second_site = wheat.replace(`"wheat"`, `"north"`).replace("..#", "...")
+  expect refusal_of(second_site, files: "wheat.json trial.json").contains("same seed")
 }
 
 test "a seed is measured in characters, and not in bytes" {
