@@ -33,6 +33,17 @@ Options is cli.Cli { trials as "TRIAL" }
 data Datagram { sender: net.Peer, bytes: List<u8> }
 
 fn load_trials(files: [cli.File]) -> Map<Text, Trial> {
+  // With one seed, a label would stand for the same variety in both trials. It's too late to change
+  // that once both are sown.
+  claim if succeeds {
+    every name, one in result {
+      every other_name, other in result {
+        (a, b) = (one.layout.design, other.layout.design)
+        name == other_name or a.seed != b.seed or (a.sown is not none and b.sown is not none)
+      }
+    }
+  }
+
   if files.is_empty() { fail config.exit_error(2, "name at least one trial's file") }
   var trials = Map<Text, Trial>()
   for file in files {
