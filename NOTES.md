@@ -22,7 +22,6 @@ SPEC.md is a short brief. These are the readings chosen, for the owner to confir
 ## Other rules
 - Keeping tall from short makes varieties of one height cluster, often on one side of a tight field. The draw is even among varieties of the same height, but isn't an unrestricted randomization.
 - The blinding hides a variety only among those of its height. A scorer can see the plants' heights, and can often work out which plots share a height from the gaps in the replies. So a variety that's alone in its height can be recognized.
-- Trials with the same seed put the varieties that they share in the same order in each block's draw, so knowing one can help to unblind the other. That isn't refused.
 - Every block has the same number of gaps. Spare plots that can't be shared out evenly aren't used.
 - The order of the entries, and the trial's name, don't affect the layout.
 - A seed's characters are counted as a reader sees them, so a letter and its accent are one.

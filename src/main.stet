@@ -32,30 +32,55 @@ Options is cli.Cli { trials as "TRIAL" }
 
 data Datagram { sender: net.Peer, bytes: List<u8> }
 
-fn load_trials(files: [cli.File]) -> Map<Text, Trial> {
-  // With one seed, a label would stand for the same variety in both trials. It's too late to change
-  // that once both are sown.
-  claim if succeeds {
-    every name, one in result {
-      every other_name, other in result {
-        (a, b) = (one.layout.design, other.layout.design)
-        name == other_name or a.seed != b.seed or (a.sown is not none and b.sown is not none)
-      }
+// With one seed, a label would stand for the same variety in two trials. It's too late to change
+// that once both are sown.
+spec fn may_run_together(a: Design, b: Design) -> Bool {
+  a.seed != b.seed or (a.sown is not none and b.sown is not none)
+}
+
+spec fn may_all_run_together(trials: Map<Text, Trial>) -> Bool {
+  every name, one in trials {
+    every other_name, other in trials {
+      name == other_name or may_run_together(one.layout.design, other.layout.design)
     }
   }
+}
+
+fn load_trials(files: [cli.File]) -> Map<Text, Trial> {
+  claim if succeeds { may_all_run_together(result) }
 
   if files.is_empty() { fail config.exit_error(2, "name at least one trial's file") }
   var trials = Map<Text, Trial>()
   for file in files {
+    invariant may_all_run_together(trials)
+
     given = settings.json_file<Design>(file.path())
     if trials.has(given.name) {
       fail config.exit_error(2, "two trials are named {given.name}")
     }
 
+    for _, earlier in trials { check_seeds(given, earlier.layout.design) }
+
+    prove every _, earlier in trials { may_run_together(given, earlier.layout.design) }
+
     trials[given.name] = lay_out(given)
   }
 
   trials
+}
+
+fn check_seeds(given: Design, earlier: Design) {
+  claim succeeds == may_run_together(given, earlier)
+
+  if given.seed != earlier.seed { return }
+  if given.sown is none or earlier.sown is none {
+    fail config.exit_error(
+      2,
+      "{given.name} has the same seed as {earlier.name}: give a new one to a trial that isn't in the ground yet, or if both are, set sown in each",
+    )
+  }
+
+  Log.line("{given.name} was sown with the same seed as {earlier.name}, so each unblinds the other")
 }
 
 fn lay_out(given: Design) -> Trial {

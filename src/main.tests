@@ -174,9 +174,45 @@ test "the server doesn't start without sound trials" {
   expect refusal_of(crowded).contains("found no way to keep tall varieties from short ones")
 }
 
+fn second_site() -> Text { wheat.replace(`"wheat"`, `"north"`).replace("..#", "...") }
+
+fn sown_as(trial: Str, fingerprint: Str) -> Text {
+  trial.replace(`"field"`, "\"sown\": \"{fingerprint}\", \"field\"")
+}
+
 test "a trial that's copied for a second site needs a seed of its own" {
-  second_site = wheat.replace(`"wheat"`, `"north"`).replace("..#", "...")
-  expect refusal_of(second_site, files: "wheat.json trial.json").contains("same seed")
+  trial = each(second_site(), sown_as(second_site(), "5141187ab55c39e5"))
+  files = each("wheat.json trial.json", "trial.json wheat.json")
+  expect refusal_of(trial, files).contains("same seed")
+}
+
+test "two trials that are already sown with one seed are served, with a warning" {
+  scenarios.run(
+    main,
+    autostart: false,
+    settings: [
+      both_keys[0],
+      both_keys[1],
+      "--listen",
+      "127.0.0.1:8090",
+      "wheat.json",
+      "north.json",
+    ],
+    files: [
+      ("wheat.json", sown_as(wheat, "6bbca07f91196755")),
+      ("north.json", sown_as(second_site(), "5141187ab55c39e5")),
+    ],
+    () => {
+      since = checkpoint()
+      start([])
+      expect since.was_logged("was sown with the same seed")
+      udp_connect_to("handheld", 8090)
+      for trial in ["wheat", "north"] {
+        expect ask("NEXT 1 {trial} start forward {scorer}")
+          == "PLOT 1 plot=1,1 label=B1-001 stage= due=\n"
+      }
+    },
+  )
 }
 
 test "a seed is measured in characters, and not in bytes" {
@@ -200,7 +236,7 @@ test "a walk carries on after a crash, and after an edit to the calendar of a so
     request = "NEXT 1 wheat 1,2 forward {manager}"
     before = ask(request)
     kill()
-    sown = wheat.replace(`"field"`, `"sown": "6bbca07f91196755", "field"`)
+    sown = sown_as(wheat, "6bbca07f91196755")
     write_file("wheat.json", sown.replace("rust", "mildew"))
     since = checkpoint()
     start([])

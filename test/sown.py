@@ -49,9 +49,13 @@ PINNED = [
 
 
 def main():
-    with serving([trial for _, trial in PINNED]) as lines:
-        moved = [line for (pin, _), line in zip(PINNED, lines) if not line.endswith(f" fingerprint={pin}\n")]
-        assert not moved, "these layouts have moved:\n" + "".join(moved)
+    moved = []
+    for pin, trial in PINNED:
+        # Some of them share a seed, so each has a server of its own.
+        with serving([trial]) as [line]:
+            if not line.endswith(f" fingerprint={pin}\n"):
+                moved.append(line)
+    assert not moved, "these layouts have moved:\n" + "".join(moved)
 
 
 main()
