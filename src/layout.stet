@@ -94,6 +94,11 @@ pub fn derive(design: Design) -> Layout fails Problem uses nothing {
     follows_path(result.plantings, field.path(design.field), result.block_size)
   }
 
+  // Unless a number of blocks was asked for, the ground that's left over is too small for another.
+  claim if succeeds and design.blocks is none {
+    field.path(design.field).size < (result.block_count + 1) * result.block_size
+  }
+
   claim if succeeds and design.sown is some(sown) { result.fingerprint() == sown }
 
   // A sown trial is refused only if its layout has changed.
@@ -121,6 +126,10 @@ fn search(design: Design) -> Layout fails Problem {
   claim if succeeds { result.design == design }
   claim if succeeds {
     follows_path(result.plantings, field.path(design.field), result.block_size)
+  }
+
+  claim if succeeds and design.blocks is none {
+    field.path(design.field).size < (result.block_count + 1) * result.block_size
   }
 
   // A field that's big enough is refused, or given gaps, only if there are heights to keep apart.

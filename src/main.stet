@@ -49,6 +49,16 @@ spec fn may_all_run_together(trials: Map<Text, Trial>) -> Bool {
 fn load_trials(files: [cli.File]) -> Map<Text, Trial> {
   claim if succeeds { may_all_run_together(result) }
 
+  // Each trial is served under its own name, and none skips the checks.
+  claim if succeeds {
+    every name, served in result {
+      given = served.layout.design
+      given.name == name
+        and given.giveaway() is none
+        and (given.sown is none or given.sown == served.layout.fingerprint())
+    }
+  }
+
   if files.is_empty() { fail config.exit_error(2, "name at least one trial's file") }
   var trials = Map<Text, Trial>()
   for file in files {
@@ -116,11 +126,13 @@ fn serve(socket: net.Socket, served: Office) -> Bool {
     limits: tasks.request_limits,
     () => next_datagram(socket),
     datagram => {
-      // A handheld is sent only the office's answer to its own datagram.
+      // A handheld is sent only the office's answer to its own datagram, at the clock's time.
       claim before Udp.reply(_, to, bytes) {
         identical(to, datagram.sender)
-          and any Office.respond(_, asked, _) returned some(line) {
-            asked == datagram.bytes and bytes == line.bytes
+          and any Office.respond(_, asked, now) returned some(line) {
+            asked == datagram.bytes
+              and bytes == line.bytes
+              and any Clock.now() returned read_at { now == read_at }
           }
       }
 
