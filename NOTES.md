@@ -3,7 +3,11 @@
 ## Open questions
 SPEC.md is a short brief. These are the readings chosen, for the owner to confirm.
 
-- **Should a variety that's alone in its height be refused?** It isn't, though the brief's two wishes conflict there. If one tall variety grows among short ones, its plots are the ones with only gaps around them, so a scorer can link them from the replies alone, before anything has come up. Hiding that would take decoy gaps, which would move sown trials.
+- **Should a variety that's alone in its height be refused?** It isn't, though the brief's two wishes conflict there. If one tall variety grows among short ones, its plots are the ones with only gaps around them, so a scorer can link them from the replies alone, before anything has come up. Hiding that would take decoy gaps, which would move sown trials. A tight field can do it with no gaps: with one variety of each height in three columns, the medium one is always `B1-002`, `B2-005`, `B3-008` and so on.
+- **Should the search try harder for another block when `blocks` is left out?** It adds gaps several at a time, and can step past the number that would have kept the last block. With 8 tall and 13 short varieties in 13 rows of 8, it may plant three blocks where `"blocks": 4` gets four. Changing that would silently move any such trial that was sown without `sown`.
+- **May blocks have different numbers of gaps?** They don't, so a tight field can be refused though it has a layout with uneven blocks. Trying those only after a refusal would move no sown trial.
+- **Does part of a name, or a number, give a variety away?** Neither is refused, since both are often ordinary words or stages. So scorers can be sent `vs-zyatt` in a trial of `KWS Zyatt`, or `vs-4711` in one of `4711`. Nor is a name spotted inside a longer word, as in `vsalder`, or if it's written in another alphabet, or entered only in another trial.
+- **Are names that differ only in spacing, punctuation or invisible characters one variety?** They count as two, so listing both `King's` and `King’s` plants that variety twice in each block. Refusing them would also refuse a trial that's already sown that way.
 - **Who may see a variety?** The brief names only the scorer's role. Someone has to sow the field, so there's a second role, the manager, who is told the variety. A role that anyone could claim would end the blinding, so each role has a key.
 - **Should leftover ground hold an incomplete block?** It doesn't. Every block is complete, and ground that's left over isn't planted.
 - **How far is "away"?** A tall and a short variety never share a side or a corner. Medium varieties may grow beside either.
