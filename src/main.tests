@@ -254,3 +254,31 @@ test "the server stops cleanly when it's told to" {
     expect since.exit_codes() == [0]
   })
 }
+
+const example: Str = embed "../examples/wheat.json"
+
+// The example, with other names for its two medium varieties.
+fn renamed(cedar: Str = "Cedar", damson: Str = "Damson") -> Text {
+  example.replace("Cedar", cedar).replace("Damson", damson)
+}
+
+fn has_all(line: Str, texts: [Str]) -> Bool { texts.all(text => line.contains(text)) }
+
+test "a variety that's entered under two spellings is refused, with the fingerprint for sown" {
+  expect has_all(refusal_of(renamed("King's", "King’s")), [
+    "wheat", "King's", "King’s", "e0567e794f5ccab3",
+  ])
+}
+
+test "spaces, punctuation and invisible characters don't make a second variety" {
+  for (first, second) in [
+    ("Elm 7", "Elm7"),
+    ("Birch Gold", "Birch-Gold"),
+    ("Birch Gold", "Birch\u{a0}Gold"),
+    ("Cedar", "Ce\u{200b}dar"),
+  ] {
+    expect has_all(refusal_of(renamed(damson: second)), [first, second])
+  }
+
+  expect has_all(refusal_of(renamed("KW 1-23", "KW 1/23")), ["KW 1-23", "KW 1/23"])
+}
