@@ -1,10 +1,12 @@
 // These tests run the real main on a simulated network and clock.
 import tasks
 import time
+import unicode
 import server/scenarios {
   checkpoint, kill, start, write_file, move_clock, run_command, send_sigterm, udp_connect_to,
   write_bytes,
 }
+import ./design { Entries, Entry, Variety }
 
 with scenarios
 
@@ -281,4 +283,72 @@ test "spaces, punctuation and invisible characters don't make a second variety" 
   }
 
   expect has_all(refusal_of(renamed("KW 1-23", "KW 1/23")), ["KW 1-23", "KW 1/23"])
+}
+
+// A letter or a digit, in two forms. No two of these are the same to a breeder.
+table Glyph | usual: Str | other: Str         | is_digit: Bool {
+  plain     | "e"        | "E"                | false
+  acute     | "é"        | "E\u{301}"         | false
+  grave     | "è"        | "e\u{200d}\u{300}" | false
+  sharp_s   | "ß"        | "SS"               | false
+  cyrillic  | "ж"        | "Ж"                | false
+  han       | "麦"       | "麦"               | false
+  one       | "1"        | "1"                | true
+  two       | "2"        | "2"                | true
+  arabic    | "٣"        | "٣"                | true
+}
+
+// What an application or a typist may put between two of them.
+table Filler  | written: Str        | is_break: Bool {
+  nothing     | ""                  | false
+  zero_width  | "\u{200b}"          | false
+  soft_hyphen | "\u{ad}"            | false
+  byte_order  | "\u{feff}"          | false
+  space       | " "                 | true
+  no_break    | "\u{a0}"            | true
+  straight    | "'"                 | true
+  curly       | "’"                 | true
+  modifier    | "\u{2bc}"           | true
+  dash        | " – "               | true
+  slash       | "\u{2060}/\u{200b}" | true
+  symbol      | "®\u{fe0f}"         | true
+}
+
+data Keystroke { filler: Filler, glyph: Glyph, is_usual: Bool }
+type Typing = List<Keystroke> where 1 <= it.size <= 4
+
+fn written(typing: [Keystroke]) -> Variety {
+  pieces = typing.map(key => {
+    "{if key.is_usual { key.glyph.usual } else { key.glyph.other }}{key.filler.written}"
+  })
+
+  Variety(unicode.trim(pieces.join("")))
+}
+
+// Lists each glyph, and whether a break parts it from a digit that follows.
+fn meant(typing: [Keystroke]) -> List<(Glyph, Bool)> {
+  List.filled_by(typing.size, at => {
+    key = typing[at]
+    is_between_digits =
+      key.glyph.is_digit and typing.get(at + 1) is some(next) and next.glyph.is_digit
+    (key.glyph, is_between_digits and key.filler.is_break)
+  })
+}
+
+fn starts_with_both(first: Variety, second: Variety) -> Bool {
+  entries =
+    Entries.of([first, second].map(name => Entry { name, height: :medium })) else return false
+  _ = lay_out(Design { name: "drawn", seed: "0123456789abcdef", entries, field: [".."] }) catch _ {
+    return false
+  }
+
+  true
+}
+
+test "a trial starts just if its two names mean two varieties" (first: Typing, other: Typing) {
+  retyped =
+    List.filled_by(first.size, at => Keystroke { ..other[at % other.size], glyph: first[at].glyph })
+  for second in [retyped, other] {
+    expect starts_with_both(written(first), written(second)) == (meant(first) != meant(second))
+  }
 }
