@@ -10,6 +10,7 @@ None.
 4. Following the next-plot answers takes me to every planted plot once, in either direction.
 5. As a scorer, I'm never told a variety's name, or given a label that links its plots across blocks.
 6. The layout I sowed is the layout I score: a restart never moves a variety.
+7. No trial starts with one variety under two spellings, unless it has `sown` and I'm warned.
 
 ## Other rules
 The owner has settled these readings of the brief:
@@ -30,7 +31,10 @@ A user may also notice these:
 - The blinding hides a variety only among those of its height. A scorer can see the plants' heights, and can often work out which plots share a height from the gaps in the replies. So a variety that's alone in its height can be recognized.
 - The order of the entries, and the trial's name, don't affect the layout.
 - A seed's characters are counted as a reader sees them, so a letter and its accent are one.
-- Variety names that differ only in case count as the same variety.
+- In a variety's name, the apostrophes `ʼ` and `ʻ` are punctuation, though Unicode calls them letters. An invisible character is never a break, even between digits.
+- Symbols never tell two varieties apart, so `Alder+` is `Alder`, and `+` is `-`.
+- A refusal for a variety entered twice gives the first such pair. With `sown`, each later spelling gets one warning, beside the first. A wrong `sown` is refused as any other is, without the fingerprint.
+- Messages put a name in quotes unless it's a plain word, and write `"` as `\x22` and `\` as `\x5c`.
 - A trial is refused if a stage or a measurement names a variety, ignoring case, accents and punctuation, so `vs-mueller` and `daysAfterMuller` both name `Müller`. Varieties that are only numbers are exempt, and a name of one letter counts only if `-` or `_` sets it apart.
 - Stages may be listed in any order, but no two may share a name or a start. The last one never ends, so close a season with a stage that has no measurements.
 - The path doesn't turn in a row that has no usable ground.

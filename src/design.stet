@@ -4,6 +4,7 @@ import text_search
 import unicode
 import ./calendar { Calendar }
 import ./field { Row }
+import ./spelling
 import ./word { Word }
 
 // Anyone who guessed the seed could work out the whole layout.
@@ -28,6 +29,7 @@ pub data Entry { name: Variety, height: Height }
 pub type Entries = List<Entry>
   where not it.is_empty(), "can't be empty", has_distinct_names(it), "names a variety twice"
 
+// This holds even of a trial that's sown, so it has to allow what only `Design.duplicates` finds.
 fn has_distinct_names(entries: [Entry]) -> Bool {
   Set.of(entries.map(entry => unicode.name_key(entry.name))).size == entries.size
 }
@@ -42,6 +44,48 @@ pub data Design is Json {
   blocks: BlockCount? = none,  // as many as fit, if it's left out
   stages: Calendar = [],
   sown: Text? = none,  // the fingerprint of the layout that's in the ground
+}
+
+// Two entries' names for one variety.
+pub data Duplicate { first: Variety, again: Variety }
+
+pub Duplicate is Shown {
+  fn text(self) -> LogLine { "the entries {@first} and {@again} are one variety" }
+}
+
+// Pairs each later spelling of a variety with its first.
+pub fn Design.duplicates(self) -> List<Duplicate> {
+  claim every duplicate in result {
+    spelling.key(duplicate.first) == spelling.key(duplicate.again)
+      and any later, entry in @entries {
+        entry.name == duplicate.again
+          and any earlier in 0..later { @entries[earlier].name == duplicate.first }
+      }
+  }
+
+  claim every later, entry in @entries {
+    every earlier in 0..later {
+      if spelling.key(@entries[earlier].name) == spelling.key(entry.name) {
+        any duplicate in result { duplicate.again == entry.name }
+      }
+    }
+  }
+
+  var firsts = Map<Text, Variety>(), found = List<Duplicate>()
+  for at, entry in @entries {
+    invariant every earlier in 0..at { firsts.has(spelling.key(@entries[earlier].name)) }
+    invariant every key, first in firsts {
+      spelling.key(first) == key and any earlier in 0..at { @entries[earlier].name == first }
+    }
+
+    key = spelling.key(entry.name)
+    match firsts.get(key) {
+      some(first) => found.push(Duplicate { first, again: entry.name })
+      none => firsts[key] = entry.name
+    }
+  }
+
+  found
 }
 
 // Scorers are sent the names of stages and measurements, so returns one that names a variety, if

@@ -11,7 +11,9 @@ import ./access
 import ./design { Design }
 import ./layout
 import ./office { Office }
+import ./spelling
 import ./trial { Trial }
+import ./warning
 
 // Nothing is sent but the office's answers, so the claims about those cover every datagram.
 claim never uses Udp except [net.listen_udp, Udp.receive, Udp.reply]
@@ -46,6 +48,14 @@ spec fn may_all_run_together(trials: Map<Text, Trial>) -> Bool {
   }
 }
 
+spec fn lists_each_variety_once(given: Design) -> Bool {
+  every later, entry in given.entries {
+    every earlier in 0..later {
+      spelling.key(given.entries[earlier].name) != spelling.key(entry.name)
+    }
+  }
+}
+
 fn load_trials(files: [cli.File]) -> Map<Text, Trial> {
   claim if succeeds { may_all_run_together(result) }
 
@@ -55,8 +65,14 @@ fn load_trials(files: [cli.File]) -> Map<Text, Trial> {
       given = served.layout.design
       given.name == name
         and given.giveaway() is none
+        and (given.sown is not none or lists_each_variety_once(given))
         and (given.sown is none or given.sown == served.layout.fingerprint())
     }
+  }
+
+  // No trial is served without its warnings.
+  claim if succeeds {
+    every _, served in result { warning.log_all(served.layout.design) returned _ }
   }
 
   if files.is_empty() { fail config.exit_error(2, "name at least one trial's file") }
@@ -96,6 +112,8 @@ fn check_seeds(given: Design, earlier: Design) {
 fn lay_out(given: Design) -> Trial {
   claim if succeeds { result.layout.design == given and given.giveaway() is none }
   claim if succeeds and given.sown is some(sown) { result.layout.fingerprint() == sown }
+  claim if succeeds and given.sown is none { lists_each_variety_once(given) }
+  claim if succeeds { warning.log_all(given) returned _ }
 
   if given.giveaway() is some(word) {
     fail config.exit_error(2, "{given.name}: scorers would be sent {word}, which names a variety")
@@ -105,6 +123,14 @@ fn lay_out(given: Design) -> Trial {
     fail config.exit_error(2, "{given.name}: {problem}")
   }
 
+  if given.sown is none and given.duplicates().first() is some(duplicate) {
+    fail config.exit_error(
+      2,
+      "{given.name}: {duplicate}: remove one, or if the trial is already in the ground, set sown to {laid_out.fingerprint()}",
+    )
+  }
+
+  warning.log_all(given)
   Console.line(
     "trial {given.name}: blocks={laid_out.block_count} plots={laid_out.plantings.size} fingerprint={laid_out.fingerprint()}"
   )

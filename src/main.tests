@@ -285,6 +285,55 @@ test "spaces, punctuation and invisible characters don't make a second variety" 
   expect has_all(refusal_of(renamed("KW 1-23", "KW 1/23")), ["KW 1-23", "KW 1/23"])
 }
 
+fn ask_nothing() {}
+
+// Starts the server on a copy of the example, and returns the lines that it logs.
+fn warnings_of(trial: Str, printed: Str, scene: fn() = ask_nothing) -> List<Text> {
+  var lines = List<Text>()
+  scenarios.run(
+    main,
+    autostart: false,
+    settings: [both_keys[0], both_keys[1], "--listen", "127.0.0.1:8090", "trial.json"],
+    files: [("trial.json", trial)],
+    () => {
+      since = checkpoint()
+      start([])
+      expect since.output() == "trial wheat: {printed}\nlistening on 127.0.0.1:8090\n"
+      lines = since.log_lines()
+      udp_connect_to("handheld", 8090)
+      scene()
+    },
+  )
+
+  lines
+}
+
+fn four_blocks(fingerprint: Str) -> Text { "blocks=4 plots=24 fingerprint={fingerprint}" }
+
+test "a trial of distinct varieties starts with no warning" {
+  for (trial, fingerprint) in [
+    (renamed(), "8242c079b874316e"),
+    (renamed("KW 1-23", "KW 12-3"), "9b1770f8bd9c30c8"),
+    (renamed("Мироновская", "Безостая"), "95bfacf2d2fb9cbe"),
+  ] {
+    expect warnings_of(trial, four_blocks(fingerprint)) == []
+  }
+}
+
+test "a trial that was sown with a variety entered twice is served, with a warning" {
+  sown = sown_as(renamed("King's", "King’s"), "e0567e794f5ccab3")
+  expect warnings_of(sown, four_blocks("e0567e794f5ccab3")) is [line]
+    and has_all(line, ["wheat", "King's", "King’s"])
+}
+
+test "sown doesn't excuse a wrong fingerprint, or names that differ only in case or encoding" {
+  expect refusal_of(sown_as(renamed("King's", "King’s"), "8242c079b874316e"))
+    .contains("that was sown")
+  for trial in [renamed(damson: "CEDAR"), renamed("Blé", "Ble\u{301}")] {
+    expect refusal_of(sown_as(trial, "8242c079b874316e")).contains("names a variety twice")
+  }
+}
+
 // A letter or a digit, in two forms. No two of these are the same to a breeder.
 table Glyph | usual: Str | other: Str         | is_digit: Bool {
   plain     | "e"        | "E"                | false

@@ -1,0 +1,32 @@
+// What counts in a variety's name, and what only depends on who typed it. The draw and the
+// fingerprint use none of this, but the name as it was entered.
+import unicode
+
+// Two names are one variety just if they have the same key. "King’s Gold" has the key "kingsgold".
+// Breeders' codes differ by where their digits are parted, so "KW 1/23" has "kw1-23".
+pub fn key(name: Str) -> Text {
+  var joined = "", ends_in_digit = false
+  for part in parts(name) {
+    chars = part.char_list()
+    if ends_in_digit and unicode.is_digit(chars[0]) { joined.push('-') }
+    joined.add(part)
+    ends_in_digit = unicode.is_digit(chars[chars.size - 1])
+  }
+
+  unicode.name_key(joined)
+}
+
+// Splits a name at spaces, punctuation and symbols. An invisible character is dropped, and splits
+// nothing.
+fn parts(name: Str) -> List<Text> {
+  visible = unicode.split_where(name, char => unicode.is_default_ignorable(char)).join("")
+  unicode
+    .split_where(visible, char => is_separator(char))
+    .filter(part => not part.is_empty())
+    .map(part => Text(part))
+}
+
+// Unicode files the apostrophes U+02BB and U+02BC under letters.
+fn is_separator(char: Char) -> Bool {
+  char.is_space() or unicode.is_punctuation_or_symbol(char) or char is '\u{2bb}' | '\u{2bc}'
+}
