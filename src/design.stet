@@ -1,6 +1,5 @@
 // A trial's design, as its file gives it.
 import json { Json }
-import text_search
 import unicode
 import ./calendar { Calendar }
 import ./field { Row }
@@ -91,7 +90,7 @@ pub fn Design.duplicates(self) -> List<Duplicate> {
 // Scorers are sent the names of stages and measurements, so returns one that names a variety, if
 // there is one. A variety that's only a number doesn't count, since stages are often numbered.
 pub fn Design.giveaway(self) -> Word? {
-  names = @entries.flat_map(entry => spellings(entry.name))
+  names = @entries.flat_map(entry => spelling.unaccented(entry.name))
   varieties = Set.of(names.filter(name => name.to_u64() is none))
   for stage in @stages {
     for word in [stage.name] + stage.measurements {
@@ -100,29 +99,6 @@ pub fn Design.giveaway(self) -> Word? {
   }
 
   none
-}
-
-// A word can't have accents, so "Müller" would be typed as "muller" or "mueller".
-fn spellings(name: Variety) -> List<Text> {
-  var spelled_out = unicode.nfc(unicode.lower(name))
-  for (letter, typed) in [("ä", "ae"), ("ö", "oe"), ("ü", "ue"), ("ø", "oe"), ("å", "aa")] {
-    spelled_out = spelled_out.replace(letter, typed)
-  }
-
-  [squeezed(name), squeezed(spelled_out)]
-}
-
-// "Blé d’Or" becomes "bledor".
-fn squeezed(name: Str) -> Text {
-  var kept = ""
-  for char in text_search.fold(name).chars {
-    is_filler = char.is_space()
-      or unicode.is_punctuation_or_symbol(char)
-      or unicode.is_default_ignorable(char)
-    if not is_filler { kept.push_char(char) }
-  }
-
-  kept
 }
 
 // One letter counts only if "-" or "_" sets it apart, or a variety "V" would rule out a stage "V6".
@@ -150,7 +126,7 @@ fn hyphenated(word: Word) -> Text {
 fn runs(word: Str) -> List<Text> {
   parts = word.replace("_", "-")
     .split('-')
-    .map(part => squeezed(part))
+    .map(part => spelling.squeezed(part))
     .filter(part => not part.is_empty())
   var found = List<Text>()
   for start in 0..parts.size {

@@ -1,5 +1,6 @@
 // What counts in a variety's name, and what only depends on who typed it. The draw and the
 // fingerprint use none of this, but the name as it was entered.
+import text_search
 import unicode
 
 // Two names are one variety just if they have the same key. "King’s Gold" has the key "kingsgold".
@@ -30,3 +31,16 @@ fn parts(name: Str) -> List<Text> {
 fn is_separator(char: Char) -> Bool {
   char.is_space() or unicode.is_punctuation_or_symbol(char) or char is '\u{2bb}' | '\u{2bc}'
 }
+
+// A word can't have accents, so "Müller" would be typed as "muller" or "mueller".
+pub fn unaccented(name: Str) -> List<Text> {
+  var spelled_out = unicode.nfc(unicode.lower(name))
+  for (letter, typed) in [("ä", "ae"), ("ö", "oe"), ("ü", "ue"), ("ø", "oe"), ("å", "aa")] {
+    spelled_out = spelled_out.replace(letter, typed)
+  }
+
+  [squeezed(name), squeezed(spelled_out)]
+}
+
+// "Blé d’Or" becomes "bledor".
+pub fn squeezed(name: Str) -> Text { parts(text_search.fold(name)).join("") }
