@@ -36,6 +36,7 @@ A user may also notice these:
 - A refusal for a variety entered twice gives the first such pair. With `sown`, each later spelling gets one warning, beside the first. A wrong `sown` is refused as any other is, without the fingerprint.
 - Messages put a name in quotes unless it's a plain word, and write `"` as `\x22` and `\` as `\x5c`.
 - A trial is refused if a stage or a measurement names a variety, ignoring case, accents and punctuation, so `vs-mueller` and `daysAfterMuller` both name `Müller`. Varieties that are only numbers are exempt, and a name of one letter counts only if `-` or `_` sets it apart.
+- A part's letters are counted as the variety's name has them, so `Bär` is too short for a warning, though `baer` has four. An invisible character neither splits a part nor counts in it.
 - Stages may be listed in any order, but no two may share a name or a start. The last one never ends, so close a season with a stage that has no measurements.
 - The path doesn't turn in a row that has no usable ground.
 - A request with several faults gets the first of `bad-request`, `denied`, `unknown-trial`, `unknown-stage` and `not-planted`. So a wrong key gets `denied` whether or not the trial exists.

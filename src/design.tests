@@ -87,7 +87,7 @@ test "a name is spotted however it's typed" (name: Name, is_spelled_out: Bool, s
   }
 }
 
-test "part of a name, or a name inside a longer word, gives nothing away" {
+test "part of a name, or a name inside a longer word, isn't refused" {
   expect giveaway_in("Birch Gold", "birch", "gold") is none
   expect giveaway_in("Ear", "early", "earliness") is none
   expect giveaway_in("Ré", "r", "-") is none

@@ -401,3 +401,29 @@ test "a trial starts just if its two names mean two varieties" (first: Typing, o
     expect starts_with_both(written(first), written(second)) == (meant(first) != meant(second))
   }
 }
+
+fn measuring(trial: Str, word: Str) -> Text { trial.replace(`"rust"`, "\"rust\", \"{word}\"") }
+
+test "part of a name is still sent to scorers, with one warning however many stages have it" {
+  trial = measuring(renamed("KWS Zyatt"), "vs-zyatt").replace("vigor", each("vigor", "vs-zyatt"))
+  lines = warnings_of(trial, four_blocks("8ffefcdcf24f2d56"), () => {
+    expect ask("NEXT 1 wheat start forward {scorer} heading")
+      == "PLOT 1 plot=1,1 label=B1-001 stage=heading due=height,rust,vs-zyatt\n"
+  })
+
+  expect lines is [line] and has_all(line, ["wheat", "vs-zyatt", "KWS Zyatt"])
+}
+
+test "a name inside a longer word is warned of, and one that's set apart is still refused" {
+  expect warnings_of(measuring(example, "vsalder"), four_blocks("8242c079b874316e")) is [line]
+    and has_all(line, ["wheat", "vsalder", "Alder"])
+  expect refusal_of(measuring(example, "vsAlder")).contains("vsAlder, which names a variety")
+}
+
+test "a number of four digits is warned of, and a part of three letters isn't" {
+  expect warnings_of(measuring(renamed("4711"), "vs-4711"), four_blocks("0e9604c54738f149"))
+      is [line]
+    and has_all(line, ["wheat", "vs-4711", "name 4711"])
+  expect warnings_of(measuring(renamed("Red Fife"), "red-leaf"), four_blocks("a3421aa4cc3b019b"))
+    == []
+}

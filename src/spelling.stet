@@ -2,6 +2,10 @@
 // fingerprint use none of this, but the name as it was entered.
 import text_search
 import unicode
+import ./word { Word }
+
+// A shorter part of a name, such as "Red", is too often in a word by chance.
+const min_part_size = 4
 
 // Two names are one variety just if they have the same key. "King’s Gold" has the key "kingsgold".
 // Breeders' codes differ by where their digits are parted, so "KW 1/23" has "kw1-23".
@@ -44,3 +48,24 @@ pub fn unaccented(name: Str) -> List<Text> {
 
 // "Blé d’Or" becomes "bledor".
 pub fn squeezed(name: Str) -> Text { parts(text_search.fold(name)).join("") }
+
+// The parts of a name that could give it away, as they'd be typed in a word. "KWS Müller" has
+// "muller" and "mueller".
+pub fn telling_parts(name: Str) -> List<Text> {
+  parts(name).filter(part => letter_count(part) >= min_part_size).flat_map(part => unaccented(part))
+}
+
+// Counts digits too, and a ligature such as "ﬂ" as its two letters.
+fn letter_count(part: Str) -> Size {
+  unicode.nfkc(part).char_list().count(char => unicode.is_letter(char) or unicode.is_digit(char))
+}
+
+// Each stretch of a word that could be a telling part. "vsElm" has "vsel", "vselm" and "selm".
+pub fn fragments(word: Word) -> List<Text> {
+  var found = List<Text>()
+  for start in 0..word.size {
+    for end in start + min_part_size..=word.size { found.push(word[start..end].lower_ascii()) }
+  }
+
+  found
+}

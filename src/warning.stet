@@ -1,8 +1,13 @@
 // What the office should hear about a trial that's served all the same.
-import ./design { Design, Duplicate }
+import ./calendar { Stage }
+import ./design { Design, Duplicate, Entry, Variety }
+import ./spelling
 import ./word { Word }
 
-type Warning = entered_twice(Duplicate)
+// The name of a stage or a measurement, and a variety that it has a part of.
+data Hint { word: Word, variety: Variety }
+
+type Warning = entered_twice(Duplicate) | hinted(Hint)
 
 pub fn log_all(given: Design) uses Log {
   // Each warning is logged once, and nothing else is.
@@ -20,12 +25,104 @@ fn warnings_for(given: Design) -> List<Warning> {
     result.has(:entered_twice(duplicate)) == given.duplicates().has(duplicate)
   }
 
+  claim every hint: Hint {
+    result.has(:hinted(hint)) == hints(given.stages, given.entries).has(hint)
+  }
+
   given.duplicates().map(duplicate => Warning.entered_twice(duplicate))
+    + hints(given.stages, given.entries).map(hint => Warning.hinted(hint))
+}
+
+spec fn is_sent(word: Word, stages: [Stage]) -> Bool {
+  any stage in stages { stage.name == word or stage.measurements.has(word) }
+}
+
+spec fn has_part_of(word: Word, variety: Variety) -> Bool {
+  any fragment in spelling.fragments(word) { spelling.telling_parts(variety).has(fragment) }
+}
+
+spec fn has_cause(hint: Hint, entries: [Entry]) -> Bool {
+  has_part_of(hint.word, hint.variety) and any entry in entries { entry.name == hint.variety }
+}
+
+fn hints(stages: [Stage], entries: [Entry]) -> List<Hint> {
+  claim result.all_distinct(hint => hint.word)
+  claim every hint in result { is_sent(hint.word, stages) and has_cause(hint, entries) }
+  claim every word: Word {
+    every entry in entries {
+      if is_sent(word, stages) and has_part_of(word, entry.name) {
+        any hint in result { hint.word == word }
+      }
+    }
+  }
+
+  varieties = varieties_by_part(entries)
+  var found = List<Hint>()
+  words = words_sent(stages)
+  for at, word in words {
+    invariant every hint in found { words[..at].has(hint.word) and has_cause(hint, entries) }
+    invariant every earlier in words[..at] {
+      every entry in entries {
+        if has_part_of(earlier, entry.name) {
+          any hint in found { hint.word == earlier }
+        }
+      }
+    }
+
+    if variety_in(word, varieties) is some(variety) { found.push(Hint { word, variety }) }
+  }
+
+  found
+}
+
+fn words_sent(stages: [Stage]) -> List<Word> {
+  claim result.all_distinct(word => word)
+  claim every word: Word { result.has(word) == is_sent(word, stages) }
+
+  var words = Set<Word>()
+  for stage in stages {
+    words.add(stage.name)
+    words.extend(stage.measurements)
+  }
+
+  words.keys()
+}
+
+fn varieties_by_part(entries: [Entry]) -> Map<Text, Variety> {
+  claim every entry in entries {
+    every part in spelling.telling_parts(entry.name) { result.has(part) }
+  }
+
+  claim every part, variety in result {
+    spelling.telling_parts(variety).has(part) and any entry in entries { entry.name == variety }
+  }
+
+  var varieties = Map<Text, Variety>()
+  for entry in entries {
+    for part in spelling.telling_parts(entry.name) { varieties[part] = entry.name }
+  }
+
+  varieties
+}
+
+fn variety_in(word: Word, varieties: Map<Text, Variety>) -> Variety? {
+  claim match result {
+    some(variety) => any fragment in spelling.fragments(word) { varieties.get(fragment) == variety }
+    none => every fragment in spelling.fragments(word) { not varieties.has(fragment) }
+  }
+
+  for fragment in spelling.fragments(word) {
+    if varieties.get(fragment) is some(variety) { return variety }
+  }
+
+  none
 }
 
 fn Warning.message(self, trial: Word) -> LogLine {
   match self {
     :entered_twice(duplicate) =>
       "warning: {trial}: {duplicate}, so it was sown more than once in each block"
+    :hinted(Hint { word, variety }) =>
+      "warning: {trial}: scorers are sent {word}, which has part of the name {variety}"
   }
 }

@@ -1,0 +1,98 @@
+import system { FakeLog }
+import ./design { Entries }
+
+with Log = FakeLog {}
+
+// Returns what's logged of a trial with these entries and stages.
+fn logged(entries: List<Entry>, stages: List<Stage> = []) -> List<Text> {
+  before = Log.lines.size
+  log_all(Design {
+    name: "oats",
+    seed: "0123456789abcdef",
+    entries: Entries(entries),
+    field: [],
+    stages,
+  })
+
+  Log.lines[before..]
+}
+
+fn medium(names: [Text]) -> List<Entry> { names.map(name => Entry { name, height: :medium }) }
+
+fn is_warned_of(variety: Text, word: Word) -> Bool {
+  not logged(medium([variety, "Fir"]), [Stage { name: word, from: Moment.epoch() }]).is_empty()
+}
+
+test is_warned_of {
+  "Winter King", "winter-kill"       => true
+  "Red Fife", "FIFE"                 => true
+  "Red Fife", "fif"                  => false
+  "Red Fife", "fi-fe"                => false
+  "Red Fox", "redfoxes"              => false
+  "King’s Oak", "stalking"           => true
+  "Kingʼs Oak", "stalking"           => true
+  "KWS+Zyatt®", "xZyAtTx"            => true
+  "KWS\u{a0}Zy\u{ad}att", "vs-zyatt" => true
+  "KWS Re\u{200b}d", "red-leaf"      => false
+  "KW 12b3", "gs12B34"               => true
+  "KW 12-34", "gs1234"               => false
+  "KWS Müller", "vs-muller"          => true
+  "KWS MU\u{308}LLER", "vs-mueller"  => true
+  "KWS Bär", "vs-baer"               => false
+  "KWS Ba\u{308}r", "vs-baer"        => false
+  "KWS Maß", "biomass"               => false
+  "KWS Groß", "gross-yield"          => true
+  "Blue ﬂax", "flax-rust"            => true
+  "Безостая 1", "bezostaya"          => false
+}
+
+// None of these turns up where two others are run together.
+table Piece    | written: Str | typed: Str | is_telling: Bool {
+  three        | "Red"        | "red"      | false
+  four         | "Fife"       | "FIFE"     | true
+  five         | "ZYATT"      | "zyatt"    | true
+  accented     | "Bléu"       | "Bleu"     | true
+  umlaut       | "Müll"       | "muell"    | true
+  short_umlaut | "Bär"        | "baer"     | false
+  number       | "4711"       | "4711"     | true
+  short_number | "932"        | "932"      | false
+}
+
+type Pieces = List<Piece> where 1 <= it.size <= 3
+type Names = List<Pieces> where 2 <= it.size <= 4
+type Words = List<Pieces> where it.size <= 6
+
+fn typed(pieces: [Piece]) -> Word { Word(pieces.map(piece => piece.typed).join("")) }
+
+test "a word gets one warning if it has a telling part, and else none" (
+  names: Names,
+  words: Words,
+) {
+  varieties = List.filled_by(names.size, at => {
+    "{names[at].map(piece => piece.written).join([" ", "-", "’", "®"][at])} {at}"
+  })
+
+  measurements = words.map(pieces => typed(pieces))
+  lines = logged(medium(varieties), [
+    Stage { name: "early", from: Moment.epoch(), measurements },
+    Stage { name: measurements.first() else "late", from: Moment.epoch() + 24h, measurements },
+  ])
+
+  var due = Set<Word>()
+  for pieces in words {
+    word = typed(pieces)
+    var allowed = List<Text>()
+    for at, name in names {
+      if name.any(piece => piece.is_telling and pieces.has(piece)) {
+        due.add(word)
+        allowed.push(
+          "warning: oats: scorers are sent {word}, which has part of the name \"{varieties[at]}\""
+        )
+      }
+    }
+
+    expect lines.count(line => allowed.has(line)) == min(allowed.size, 1)
+  }
+
+  expect lines.size == due.size
+}
