@@ -1,4 +1,5 @@
 // These tests run the real main on a simulated network and clock.
+import json
 import tasks
 import time
 import unicode
@@ -426,4 +427,22 @@ test "a number of four digits is warned of, and a part of three letters isn't" {
     and has_all(line, ["wheat", "vs-4711", "name 4711"])
   expect warnings_of(measuring(renamed("Red Fife"), "red-leaf"), four_blocks("a3421aa4cc3b019b"))
     == []
+}
+
+test "a variety that's alone in its height is served, with a warning" {
+  trial = example.replace(`"Birch Gold", "height": "tall"`, `"Birch Gold", "height": "medium"`)
+  expect warnings_of(trial, four_blocks("31ccdd84e0eeb024")) is [line]
+    and has_all(line, ["wheat", "Alder", "tall"])
+}
+
+test "with one variety of each height, each gets a warning" {
+  var trial = json.decode<Design>(example)
+  trial.entries = Entries(trial.entries.filter(entry => entry.name is "Alder" | "Cedar" | "Fir"))
+  trial.blocks = 3
+  trial.field = ["...", "...", "..."]
+  expect warnings_of(json.encode(trial), "blocks=3 plots=9 fingerprint=e7608a8b07a4f8e8")
+      is [short, medium, tall]
+    and has_all(short, ["wheat", "Fir", "short"])
+    and has_all(medium, ["wheat", "Cedar", "medium"])
+    and has_all(tall, ["wheat", "Alder", "tall"])
 }

@@ -1,13 +1,13 @@
 // What the office should hear about a trial that's served all the same.
 import ./calendar { Stage }
-import ./design { Design, Duplicate, Entry, Variety }
+import ./design { Design, Duplicate, Entry, Height, Variety }
 import ./spelling
 import ./word { Word }
 
 // The name of a stage or a measurement, and a variety that it has a part of.
 data Hint { word: Word, variety: Variety }
 
-type Warning = entered_twice(Duplicate) | hinted(Hint)
+type Warning = entered_twice(Duplicate) | hinted(Hint) | alone(Entry)
 
 pub fn log_all(given: Design) uses Log {
   // Each warning is logged once, and nothing else is.
@@ -26,11 +26,31 @@ fn warnings_for(given: Design) -> List<Warning> {
   }
 
   claim every hint: Hint {
-    result.has(:hinted(hint)) == hints(given.stages, given.entries).has(hint)
+    result.count_of(:hinted(hint)) == hints(given.stages, given.entries).count_of(hint)
+  }
+
+  claim every entry: Entry {
+    result.count_of(:alone(entry)) == loners(given.entries).count_of(entry)
   }
 
   given.duplicates().map(duplicate => Warning.entered_twice(duplicate))
     + hints(given.stages, given.entries).map(hint => Warning.hinted(hint))
+    + loners(given.entries).map(entry => Warning.alone(entry))
+}
+
+// The blinding hides a variety only among others of its height.
+fn loners(entries: [Entry]) -> List<Entry> {
+  claim every entry: Entry {
+    is_alone = entries.has(entry) and entries.count(other => other.height == entry.height) == 1
+    result.count_of(entry) == if is_alone { 1 } else { 0 }
+  }
+
+  var found = List<Entry>()
+  for height in Height.all {
+    if entries.filter(entry => entry.height == height) is [only] { found.push(only) }
+  }
+
+  found
 }
 
 spec fn is_sent(word: Word, stages: [Stage]) -> Bool {
@@ -124,5 +144,7 @@ fn Warning.message(self, trial: Word) -> LogLine {
       "warning: {trial}: {duplicate}, so it was sown more than once in each block"
     :hinted(Hint { word, variety }) =>
       "warning: {trial}: scorers are sent {word}, which has part of the name {variety}"
+    :alone(Entry { name, height }) =>
+      "warning: {trial}: {name} is the only {height.name} variety, so scorers can recognize it"
   }
 }

@@ -96,3 +96,22 @@ test "a word gets one warning if it has a telling part, and else none" (
 
   expect lines.size == due.size
 }
+
+test "a variety is warned of just if it's the only one of its height" {
+  counts = [(Height.short, each(0..4)), (Height.medium, each(0..4)), (Height.tall, each(0..4))]
+  var entries = List<Entry>(), due = List<Text>()
+  for number in 0..3 {
+    for (height, count) in counts {
+      if number >= count { continue }
+      name = Variety("V{entries.size}")
+      entries.push(Entry { name, height })
+      if count == 1 {
+        due.push(
+          "warning: oats: {name} is the only {height.name} variety, so scorers can recognize it"
+        )
+      }
+    }
+  }
+
+  if not entries.is_empty() { expect logged(entries) == due }
+}
