@@ -10,8 +10,8 @@ KEYS = {"scorer": "s" * 16, "manager": "m" * 128}
 
 
 @contextmanager
-def serving(trials):
-    """Serves the trials, and yields the line that the server printed for each."""
+def serving(trials, log=None):
+    """Serves the trials, and yields the line that the server printed for each. `log` takes its standard error."""
     files = [f"{trial['name']}.json" for trial in trials]
     for file, trial in zip(files, trials):
         Path(file).write_text(json.dumps(trial))
@@ -20,6 +20,7 @@ def serving(trials):
         [os.environ["PROGRAM"], "--listen", f"127.0.0.1:{PORT}", *files],
         env={**os.environ, "SCORER_KEY": KEYS["scorer"], "MANAGER_KEY": KEYS["manager"]},
         stdout=subprocess.PIPE,
+        stderr=log,
         text=True,
     )
     try:
