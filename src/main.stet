@@ -78,8 +78,6 @@ fn load_trials(files: [cli.File]) -> Map<Text, Trial> {
   if files.is_empty() { fail config.exit_error(2, "name at least one trial's file") }
   var trials = Map<Text, Trial>()
   for file in files {
-    invariant may_all_run_together(trials)
-
     given = settings.json_file<Design>(file.path())
     if trials.has(given.name) {
       fail config.exit_error(2, "two trials are named {given.name}")
