@@ -17,6 +17,9 @@ pub fn log_all(given: Design) uses Log {
 }
 
 fn messages(given: Design) -> List<LogLine> {
+  claim result.size == warnings_for(given).size
+  claim every at, warning in warnings_for(given) { result[at] == warning.message(given.name) }
+
   warnings_for(given).map(warning => warning.message(given.name))
 }
 
