@@ -11,6 +11,9 @@ None.
 5. As a scorer, I'm never told a variety's name, or given a label that links its plots across blocks.
 6. The layout I sowed is the layout I score: a restart never moves a variety.
 7. No trial starts with one variety under two spellings, unless it has `sown` and I'm warned.
+8. An acknowledged score stands until its next revision replaces it, through crashes, restarts, and datagrams that are repeated, late or simultaneous.
+9. The results give each score beside the variety that was sown in its plot.
+10. Following MISSED from `start` takes me to exactly the plots that lack a score, once each, in either direction.
 
 ## Other rules
 The owner has settled these readings of the brief:
@@ -39,5 +42,12 @@ A user may also notice these:
 - A part's letters are counted as the variety's name has them, so `Bär` is too short for a warning, though `baer` has four. An invisible character neither splits a part nor counts in it.
 - Stages may be listed in any order, but no two may share a name or a start. The last one never ends, so close a season with a stage that has no measurements.
 - The path doesn't turn in a row that has no usable ground.
-- A request with several faults gets the first of `bad-request`, `denied`, `unknown-trial`, `unknown-stage` and `not-planted`. So a wrong key gets `denied` whether or not the trial exists.
+- A request with several faults gets the first of `bad-request`, `denied`, `unknown-trial`, `not-recording`, `unknown-stage`, `not-planted` and `not-due`. So a wrong key, or a manager's SCORE, gets `denied` whether or not the trial exists.
+- A revision is read as a number, as an id is, so `01` is 1. A value is compared as text, so `3.0` doesn't repeat `3`.
+- A score that got `try-again`, or no reply, may turn out to stand after a restart. Sending it again settles that.
+- MISSED gives `END` before the first stage, since nothing is due.
+- A measurement that a stage lists twice has one score and one column. MISSED lists it twice in `due`, as NEXT does.
+- Scores under another fingerprint stop a trial even if it has no `sown`. With the same fingerprint, `--results` prints them without `sown`.
+- To `--results`, a folder that exists but has never been served has no scores.
+- The results give a variety's name as it is, even if a spreadsheet would take it for a formula.
 - Files and keys are read only at startup, and one bad trial stops the server from starting.
