@@ -8,6 +8,15 @@ pub type Measurements = List<Word> where it.size <= 32, "can't have more than 32
 // A stage lasts from `from` until the next one begins.
 pub data Stage is Json { name: Word, from: Moment, measurements: Measurements = [] }
 
+// One measurement at one stage, for which each plot gets a score.
+pub data Assessment { stage: Word, measurement: Word }
+
+pub fn Assessment.heading(self) -> Text { "{@stage}.{@measurement}" }
+
+pub fn Stage.assessments(self) -> List<Assessment> {
+  @measurements.map(measurement => Assessment { stage: @name, measurement })
+}
+
 // Stages may be listed in any order.
 pub type Calendar = List<Stage>
   where Set.of(it.map(stage => stage.name)).size == it.size, "names a stage twice",

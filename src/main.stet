@@ -1,6 +1,8 @@
 // SCORER_KEY=… MANAGER_KEY=… plotguide --listen HOST:PORT TRIAL...
+// plotguide --results TRIAL
 //
-// Loads each trial's file, and then answers handhelds over UDP until it's told to stop.
+// Loads each trial's file, and then answers handhelds over UDP until it's told to stop. With
+// --results, it prints one trial's results instead.
 import cli
 import net
 import serving
@@ -11,6 +13,7 @@ import ./access
 import ./design { Design }
 import ./layout
 import ./office { Office }
+import ./results
 import ./spelling
 import ./trial { Trial }
 import ./warning
@@ -26,7 +29,8 @@ const max_request_size = 512
 
 // Tells handhelds which plot of a crop trial comes next.
 data Options {
-  listen: net.Address,     // where handhelds send their requests
+  listen: net.Address?,    // where handhelds send their requests
+  results: Bool,           // print one trial's results as CSV, in place of listening
   trials: List<cli.File>,  // each trial's JSON file
 }
 
@@ -87,7 +91,11 @@ fn load_trials(files: [cli.File]) -> Map<Text, Trial> {
 
     prove every _, earlier in trials { may_run_together(given, earlier.layout.design) }
 
-    trials[given.name] = lay_out(given)
+    served = lay_out(given)
+    Console.line(
+      "trial {given.name}: blocks={served.layout.block_count} plots={served.layout.plantings.size} fingerprint={served.layout.fingerprint()}"
+    )
+    trials[given.name] = served
   }
 
   trials
@@ -129,9 +137,6 @@ fn lay_out(given: Design) -> Trial {
   }
 
   warning.log_all(given)
-  Console.line(
-    "trial {given.name}: blocks={laid_out.block_count} plots={laid_out.plantings.size} fingerprint={laid_out.fingerprint()}"
-  )
   Trial(laid_out)
 }
 
@@ -169,14 +174,27 @@ fn serve(socket: net.Socket, served: Office) -> Bool {
   tasks.is_canceled()
 }
 
-// The exit code is 2 for a bad option, setting or trial, and 1 for any other failure.
-fn main() {
-  Options { listen: address, trials } = cli.read<Options>("plotguide")
-  served = Office { keys: access.keys_from_env(), trials: load_trials(trials) }
+fn run_server(address: net.Address, files: [cli.File]) {
+  served = Office { keys: access.keys_from_env(), trials: load_trials(files) }
   _serving = serving.begin()
   socket = net.listen_udp(address.host, address.port)
   Console.line("listening on {address}")
   was_told_to_stop =
     tasks.cancel_when(() => serve(socket, served), () => { _ = Signal.wait_for_term() })
   if not was_told_to_stop { fail config.exit_error(1, "the socket failed") }
+}
+
+fn print_results(files: [cli.File]) {
+  [file] = files else fail config.exit_error(2, "--results takes exactly one trial's file")
+  results.print(lay_out(settings.json_file<Design>(file.path())))
+}
+
+// The exit code is 2 for a bad option, setting or trial, and 1 for any other failure.
+fn main() {
+  options = cli.read<Options>("plotguide")
+  match (options.listen, options.results) {
+    (some(address), false) => run_server(address, options.trials)
+    (none, true) => print_results(options.trials)
+    else => fail config.exit_error(2, "give either --listen or --results")
+  }
 }

@@ -446,3 +446,51 @@ test "with one variety of each height, each gets a warning" {
     and has_all(medium, ["wheat", "Cedar", "medium"])
     and has_all(tall, ["wheat", "Alder", "tall"])
 }
+
+// Runs a command with no keys set. The trial is in trial.json.
+fn command_on(trial: Str, arguments: Str = "--results trial.json") -> scenarios.CommandResult {
+  var ended = scenarios.CommandResult {}
+  scenarios.run(main, autostart: false, files: [("trial.json", trial)], () => {
+    ended = run_command(arguments)
+  })
+
+  ended
+}
+
+test "without scores, the results are the sowing plan" {
+  ended = command_on(renamed(`Cedar, \"Red\"`))
+  lines = ended.stdout.lines()
+  expect ended.exit_code == 0 and ended.stderr == ""
+  expect lines.size == 25 and ended.stdout.count("\n") == 25 and not ended.stdout.has('\r')
+  expect lines[0] == "label,block,row,column,variety,tillering.vigor,heading.height,heading.rust"
+  expect lines.count(line => line.ends_with(`,"Cedar, ""Red""",,,`)) == 4
+}
+
+test "the columns go by when stages begin, and a measurement that's listed twice has one" {
+  trial = measuring(example, "height").replace("2027-03-15", "2027-06-15")
+  expect command_on(trial).stdout
+    .starts_with("label,block,row,column,variety,heading.height,heading.rust,tillering.vigor\n")
+}
+
+test "the results refuse and warn of a trial as the server does" {
+  for trial in [renamed("King's", "King’s"), measuring(example, "vsAlder"), sown_as(example, "0")] {
+    expect command_on(trial) == scenarios.CommandResult { exit_code: 2, stderr: refusal_of(trial) }
+  }
+
+  warned = command_on(measuring(example, "vsalder"))
+  expect warned.exit_code == 0 and warned.stdout.starts_with("label,")
+  expect warned.stderr.lines() is [line] and has_all(line, ["wheat", "vsalder", "Alder"])
+}
+
+test "the results take one trial, and no address" {
+  ended = command_on(
+    example,
+    each(
+      "--results",
+      "--results trial.json trial.json",
+      "--results --listen 127.0.0.1:8090 trial.json",
+      "trial.json",
+    ),
+  )
+  expect ended.exit_code == 2 and ended.stdout == ""
+}

@@ -28,6 +28,8 @@ pub table Refusal | code: Str {
 // Both count from 1, and `number` runs through the whole trial, so no two plots share one.
 pub data Label { block: Int, number: Int }
 
+pub fn Label.written(self) -> Text { "B{@block}-{@number.zero_pad(3)}" }
+
 pub data Stop { plot: Plot, label: Label, stage: Stage?, variety: Variety? }
 
 pub type Reply = plot(Stop) | end | refused(Refusal)
@@ -83,12 +85,11 @@ pub fn Reply.line(self, id: u32) -> Text {
 
 // The variety comes last, because its name may have spaces.
 fn Stop.fields(self) -> Text {
-  label = "B{@label.block}-{@label.number.zero_pad(3)}"
   task = match @stage {
     some(stage) => "stage={stage.name} due={stage.measurements.join(",")}"
     none => "stage= due="
   }
 
-  blind = "plot={@plot.row},{@plot.column} label={label} {task}"
+  blind = "plot={@plot.row},{@plot.column} label={@label.written()} {task}"
   if @variety is some(name) { "{blind} variety={name}" } else { blind }
 }

@@ -1,5 +1,6 @@
 // A trial that's being served, and what it tells a handheld.
-import ./calendar
+import ./access { Role }
+import ./calendar { Stage }
 import ./layout { Layout }
 import ./protocol { Label, Reply, Request, Stop }
 import ./route { Route }
@@ -59,17 +60,21 @@ pub fn Trial.answer(self, request: Request, now: Moment) -> Reply {
   }
 
   next = @route.next(request.from, request.direction) catch _ { return :refused(:not_planted) }
-  at = next else return :end
+  :plot(@stop_at(next else return :end, request.role, stage))
+}
+
+// What someone in that role is told of the plot at position `at` of the walk.
+pub fn Trial.stop_at(self, at: Size, role: Role, take stage: Stage?) -> Stop {
   planting = @layout.plantings[at]
-  :plot(Stop {
+  Stop {
     plot: planting.plot,
     label: Label { block: planting.block + 1, number: at + 1 },
     stage,
-    variety: match request.role {
+    variety: match role {
       :scorer => none
       :manager => @layout.design.entries[planting.entry].name
     },
-  })
+  }
 }
 
 // Says that two trials have the same plots, blocks and calendar. Their seeds, their varieties and
