@@ -1,4 +1,5 @@
 // The scores that stand, and which score may replace one.
+import bytes { Bytes }
 import ./calendar { Assessment }
 import ./field { Plot }
 import ./word { Word }
@@ -45,6 +46,7 @@ pub data TrialId { name: Word, fingerprint: Text }
 pub data Cell { trial: TrialId, assessment: Assessment, plot: Plot }
 
 pub data Record { cell: Cell, score: Score }
+pub Record is Bytes { is_saved = true }
 
 // Every trial's standing scores, whether or not it's served.
 pub type Book { pub readonly sheets: Map<TrialId, Sheet> = Map() }
