@@ -35,11 +35,16 @@ fn Office.answer(self, request: Request, now: Moment) -> Reply {
   }
 
   claim if @keys.admits(request.role, request.key) and @trials.get(request.trial) is some(found) {
-    result == found.answer(request, now)
+    match request.action {
+      :next(step) => result == found.next(step, request.role, now)
+    }
   }
 
   if not @keys.admits(request.role, request.key) { return :refused(:denied) }
-  (@trials.get(request.trial) else return :refused(:unknown_trial)).answer(request, now)
+  found = @trials.get(request.trial) else return :refused(:unknown_trial)
+  match request.action {
+    :next(step) => found.next(step, request.role, now)
+  }
 }
 
 // Whatever is sent without the manager's key, not one byte of the reply depends on the varieties.

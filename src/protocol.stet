@@ -7,15 +7,12 @@ import ./design { Variety }
 import ./field { Plot }
 import ./route { Direction }
 
+pub data Request { trial: Text, role: Role, key: Text, action: Action }
+
+pub type Action = next(Step)
+
 // `from` is none at the start of a walk, and `stage` is none to go by the trial's calendar.
-pub data Request {
-  trial: Text,
-  from: Plot?,
-  direction: Direction,
-  role: Role,
-  key: Text,
-  stage: Text? = none,
-}
+pub data Step { from: Plot?, direction: Direction, stage: Text? = none }
 
 pub table Refusal | code: Str {
   bad_request     | "bad-request"
@@ -57,13 +54,21 @@ pub fn parse(datagram: [u8]) -> Envelope? {
 fn parse_request(words: [[u8]]) -> Request? {
   [trial, from, direction, role, key, ..] = words else return none
   if words.size > 6 { return none }
-  Request {
-    trial: try trial.utf8(),
+  step = Step {
     from: if from == "start" { none } else { try parse_plot(from) },
     direction: try Direction.from_name(try direction.utf8()),
+    stage: if words.get(5) is some(stage) { try stage.utf8() } else { none },
+  }
+
+  request_of(trial, role, key, :next(step))
+}
+
+fn request_of(trial: [u8], role: [u8], key: [u8], take action: Action) -> Request? {
+  Request {
+    trial: try trial.utf8(),
     role: try Role.from_name(try role.utf8()),
     key: try key.utf8(),
-    stage: if words.get(5) is some(stage) { try stage.utf8() } else { none },
+    action,
   }
 }
 

@@ -1,13 +1,7 @@
 test "a request is read with or without a line ending" {
   ending = each("", "\n", "\r\n")
-  request = Request {
-    trial: "wheat",
-    from: Plot { row: 2, column: 13 },
-    direction: :backward,
-    role: :scorer,
-    key: "k",
-  }
-
+  step = Step { from: Plot { row: 2, column: 13 }, direction: :backward }
+  request = Request { trial: "wheat", role: :scorer, key: "k", action: :next(step) }
   expect parse("NEXT 7 wheat 2,13 backward scorer k{ending}") == Envelope { id: 7, request }
 }
 
@@ -39,7 +33,8 @@ test "no reply is taken for a request" (reply: Reply, id: u32) {
 test "the plot in a reply can be copied into the next request" (stop: Stop, id: u32) {
   line = Reply.plot(stop).line(id)
   copied = line.words().list()[2].strip_prefix("plot=") else panic("the plot comes after the id")
-  expect parse("NEXT 7 wheat {copied} forward scorer k")?.request?.from == stop.plot
+  expect parse("NEXT 7 wheat {copied} forward scorer k")?.request?.action
+    == :next(Step { from: stop.plot, direction: :forward })
 }
 
 test "no datagram makes the parser panic" (bytes: List<u8>) {

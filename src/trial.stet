@@ -2,7 +2,7 @@
 import ./access { Role }
 import ./calendar { Stage }
 import ./layout { Layout }
-import ./protocol { Label, Reply, Request, Stop }
+import ./protocol { Label, Reply, Step, Stop }
 import ./route { Route }
 
 pub type Trial { pub readonly layout: Layout, pub readonly route: Route }
@@ -17,26 +17,25 @@ pub fn Trial.new(take layout: Layout) -> Trial {
 }
 
 // The caller has to check that the request's key fits its role.
-pub fn Trial.answer(self, request: Request, now: Moment) -> Reply {
+pub fn Trial.next(self, step: Step, role: Role, now: Moment) -> Reply {
   // Only a plot that isn't planted, or a stage that doesn't exist, is refused.
   claim (result is :refused(_))
-    == ((request.from is some(plot) and not @route.plots.has(plot))
-      or (request.stage is some(name)
-        and every stage in @layout.design.stages { stage.name != name }))
+    == ((step.from is some(plot) and not @route.plots.has(plot))
+      or (step.stage is some(name) and every stage in @layout.design.stages { stage.name != name }))
 
   // The refusal says which it was. If it's both, the stage is reported.
   claim if result is :refused(refusal) {
-    is_unknown_stage = request.stage is some(name)
+    is_unknown_stage = step.stage is some(name)
       and every stage in @layout.design.stages { stage.name != name }
     if is_unknown_stage { refusal is :unknown_stage } else { refusal is :not_planted }
   }
 
-  claim if result is :end { @route.next(request.from, request.direction) is none }
+  claim if result is :end { @route.next(step.from, step.direction) is none }
   claim if result is :plot(stop) {
-    @route.next(request.from, request.direction) is some(at)
+    @route.next(step.from, step.direction) is some(at)
       and stop.plot == @route.plots[at]
       and stop.label.number == at + 1
-      and stop.stage == calendar.stage_for(@layout.design.stages, request.stage, now)
+      and stop.stage == calendar.stage_for(@layout.design.stages, step.stage, now)
   }
 
   // A label names the block that its plot is in.
@@ -51,16 +50,16 @@ pub fn Trial.answer(self, request: Request, now: Moment) -> Reply {
     every planting in @layout.plantings {
       name = @layout.design.entries[planting.entry].name
       planting.plot != stop.plot
-        or if request.role is :manager { stop.variety == name } else { stop.variety is none }
+        or if role is :manager { stop.variety == name } else { stop.variety is none }
     }
   }
 
-  stage = calendar.stage_for(@layout.design.stages, request.stage, now) catch _ {
+  stage = calendar.stage_for(@layout.design.stages, step.stage, now) catch _ {
     return :refused(:unknown_stage)
   }
 
-  next = @route.next(request.from, request.direction) catch _ { return :refused(:not_planted) }
-  :plot(@stop_at(next else return :end, request.role, stage))
+  next = @route.next(step.from, step.direction) catch _ { return :refused(:not_planted) }
+  :plot(@stop_at(next else return :end, role, stage))
 }
 
 // What someone in that role is told of the plot at position `at` of the walk.
@@ -86,8 +85,8 @@ pub spec fn look_alike(a: Trial, b: Trial) -> Bool {
 }
 
 // A scorer can't tell such trials apart, so no label can link a variety's plots.
-pub proof fn scorer_is_blind(a: Trial, b: Trial, request: Request, now: Moment) {
-  require look_alike(a, b), request.role is :scorer
+pub proof fn scorer_is_blind(a: Trial, b: Trial, step: Step, now: Moment) {
+  require look_alike(a, b)
 
-  claim identical(a.answer(request, now), b.answer(request, now))
+  claim identical(a.next(step, :scorer, now), b.next(step, :scorer, now))
 }

@@ -12,20 +12,21 @@ pub proof fn a_plot_reads_back(
   datagram: Str,
 ) {
   require Reply.plot(stop).line(id).word_list().get(2) == some("plot=" + copied.bytes)
+  require plot_in(next.action) == stop.plot
   require datagram.word_list() == request_words(next_id, next, copied)
-  claim parse(datagram) == Envelope { id: next_id, request: Request { ..next, from: stop.plot } }
+  claim parse(datagram) == Envelope { id: next_id, request: next }
 
   a_reply_gives_its_plot_and_label(stop, id)
-  a_request_reads_back(Request { ..next, from: stop.plot }, next_id, datagram)
+  a_request_reads_back(next, next_id, datagram)
 }
 
 // Every well-formed request is accepted, and read as it was meant, however it's spaced.
 pub proof fn a_request_reads_back(request: Request, id: u32, datagram: Str) {
-  require datagram.word_list() == request_words(id, request, from_word(request.from))
+  require datagram.word_list() == request_words(id, request, from_word(plot_in(request.action)))
   claim parse(datagram) == Envelope { id, request }
 
   number_reads_back(id, 0)
-  if request.from is some(plot) {
+  if plot_in(request.action) is some(plot) {
     number_reads_back(plot.row, 0)
     number_reads_back(plot.column, 0)
     cut_join(decimal(plot.row), ',', decimal(plot.column))
@@ -59,9 +60,15 @@ pub proof fn a_reply_gives_its_plot_and_label(stop: Stop, id: u32) {
 
 // The words of a request as README.md gives them, with `from` as its PLOT.
 spec fn request_words(id: u32, request: Request, from: [u8]) -> [[u8]] {
-  Request { trial, direction, role, key, stage, .. } = request
+  Request { trial, role, key, action: :next(Step { direction, stage, .. }) } = request
   ["NEXT", decimal(id), trial.bytes, from, direction.name.bytes, role.name.bytes, key.bytes]
     + if stage is some(name) { [name.bytes] } else { [] }
+}
+
+spec fn plot_in(action: Action) -> Plot? {
+  match action {
+    :next(step) => step.from
+  }
 }
 
 spec fn from_word(from: Plot?) -> [u8] {
