@@ -1,4 +1,4 @@
-// SCORER_KEY=… MANAGER_KEY=… plotguide --listen HOST:PORT TRIAL...
+// SCORER_KEY=… MANAGER_KEY=… plotguide --listen HOST:PORT [--scores FOLDER] TRIAL...
 // plotguide --results TRIAL
 //
 // Loads each trial's file, and then answers handhelds over UDP until it's told to stop. With
@@ -11,26 +11,29 @@ import tasks
 import server/config
 import ./access
 import ./design { Design }
+import ./desk { Desk, Front }
 import ./layout
+import ./ledger
 import ./office { Office }
 import ./results
 import ./spelling
 import ./trial { Trial }
 import ./warning
 
-// Nothing is sent but the office's answers, so the claims about those cover every datagram.
+// Nothing is sent but the desk's answers, so the claims about those cover every datagram.
 claim never uses Udp except [net.listen_udp, Udp.receive, Udp.reply]
 
 claim before Udp.reply(_, _, bytes) {
-  any Office.respond(_, _, _) returned some(line) { bytes == line.bytes }
+  any Front.answer(_, _) returned some(line) { bytes == line.bytes }
 }
 
 const max_request_size = 512
 
-// Tells handhelds which plot of a crop trial comes next.
+// Tells handhelds which plot of a crop trial comes next, and records their scores.
 data Options {
   listen: net.Address?,    // where handhelds send their requests
   results: Bool,           // print one trial's results as CSV, in place of listening
+  scores: cli.File?,       // the folder that scores are kept in
   trials: List<cli.File>,  // each trial's JSON file
 }
 
@@ -93,7 +96,7 @@ fn load_trials(files: [cli.File]) -> Map<Text, Trial> {
 
     served = lay_out(given)
     Console.line(
-      "trial {given.name}: blocks={served.layout.block_count} plots={served.layout.plantings.size} fingerprint={served.layout.fingerprint()}"
+      "trial {given.name}: blocks={served.layout.block_count} plots={served.layout.plantings.size} fingerprint={served.id.fingerprint}"
     )
     trials[given.name] = served
   }
@@ -150,22 +153,22 @@ fn next_datagram(socket: net.Socket) -> tasks.Next<Datagram> {
 }
 
 // Returns true if it was canceled, and false if the socket failed.
-fn serve(socket: net.Socket, served: Office) -> Bool {
+fn serve(socket: net.Socket) -> Bool {
   tasks.workers<Datagram>(
     limits: tasks.request_limits,
     () => next_datagram(socket),
     datagram => {
-      // A handheld is sent only the office's answer to its own datagram, at the clock's time.
+      // A handheld is sent only the desk's answer to its own datagram, at the clock's time.
       claim before Udp.reply(_, to, bytes) {
         identical(to, datagram.sender)
-          and any Office.respond(_, asked, now) returned some(line) {
+          and any Front.answer(asked, now) returned some(line) {
             asked == datagram.bytes
               and bytes == line.bytes
               and any Clock.now() returned read_at { now == read_at }
           }
       }
 
-      reply = served.respond(datagram.bytes, Clock.now()) else return
+      reply = Front.answer(datagram.bytes, Clock.now()) else return
 
       // A handheld asks again if its reply is lost.
       _ = Udp.reply(socket, datagram.sender, reply)
@@ -174,14 +177,23 @@ fn serve(socket: net.Socket, served: Office) -> Bool {
   tasks.is_canceled()
 }
 
-fn run_server(address: net.Address, files: [cli.File]) {
+fn run_server(address: net.Address, folder: cli.File?, files: [cli.File]) {
   served = Office { keys: access.keys_from_env(), trials: load_trials(files) }
+  kept = if folder is some(named) { ledger.open(named.path()) } else { none }
   _serving = serving.begin()
   socket = net.listen_udp(address.host, address.port)
   Console.line("listening on {address}")
-  was_told_to_stop =
-    tasks.cancel_when(() => serve(socket, served), () => { _ = Signal.wait_for_term() })
-  if not was_told_to_stop { fail config.exit_error(1, "the socket failed") }
+  with Front = Desk { office: served, ledger: kept } {
+    was_told_to_stop = tasks.cancel_when(() => serve(socket), repair_until_told_to_stop)
+    if not was_told_to_stop { fail config.exit_error(1, "the socket failed") }
+  }
+}
+
+fn repair_until_told_to_stop() {
+  tasks.cancel_when(
+    () => while tasks.sleep(1s) is :woke { Front.repair() },
+    () => { _ = Signal.wait_for_term() },
+  )
 }
 
 fn print_results(files: [cli.File]) {
@@ -193,7 +205,7 @@ fn print_results(files: [cli.File]) {
 fn main() {
   options = cli.read<Options>("plotguide")
   match (options.listen, options.results) {
-    (some(address), false) => run_server(address, options.trials)
+    (some(address), false) => run_server(address, options.scores, options.trials)
     (none, true) => print_results(options.trials)
     else => fail config.exit_error(2, "give either --listen or --results")
   }

@@ -4,8 +4,8 @@ import tasks
 import time
 import unicode
 import server/scenarios {
-  checkpoint, kill, start, write_file, move_clock, run_command, send_sigterm, udp_connect_to,
-  write_bytes,
+  checkpoint, count_writes_containing, kill, start, write_file, move_clock, run_command,
+  send_sigterm, udp_connect_to, write_bytes,
 }
 import ./design { Entries, Entry, Variety }
 
@@ -493,4 +493,101 @@ test "the results take one trial, and no address" {
     ),
   )
   expect ended.exit_code == 2 and ended.stdout == ""
+}
+
+fn sown_example() -> Text { sown_as(example, "8242c079b874316e") }
+
+const recording = "--listen 127.0.0.1:8090 --scores scores"
+
+fn with_scores(scene: fn(), trial: Str = sown_example(), options: Str = recording) {
+  scenarios.run(
+    main,
+    settings: [both_keys[0][..], both_keys[1][..]] + options.words().list() + ["trial.json"],
+    files: [("trial.json", trial)],
+    () => {
+      udp_connect_to("handheld", 8090)
+      scene()
+    },
+  )
+}
+
+fn score_and_correct() {
+  first = "SCORE 1 wheat 1,1 {scorer} heading rust 1 3"
+  expect ask(first) == "SAVED 1\n"
+  expect ask(first) == "SAVED 1\n"
+  expect ask("SCORE 2 wheat 1,1 {scorer} heading rust 1 5") == "CONFLICT 2 revision=1 value=3\n"
+  expect ask("SCORE 3 wheat 1,1 {scorer} heading rust 2 4") == "SAVED 3\n"
+  expect ask(first) == "CONFLICT 1 revision=2 value=4\n"
+  expect ask("SCORE 4 wheat 1,2 {scorer} heading rust 2 4") == "CONFLICT 4 revision=0 value=\n"
+}
+
+test "a score is saved once, and replaced only by its next revision" {
+  with_scores(score_and_correct)
+}
+
+test "a faulty score is refused, and saves nothing" {
+  with_scores(() => {
+    sound = "SCORE 12 wheat 1,3 {scorer} heading rust 1 2"
+    for (part, change, code) in [
+      ("rust 1 2", "rust 1 2,5", "bad-request"),
+      ("rust 1 2", "rust 1 .5", "bad-request"),
+      ("rust 1 2", "rust 1 2.", "bad-request"),
+      ("rust 1 2", "rust 1 1e3", "bad-request"),
+      ("rust 1 2", "rust 1 na", "bad-request"),
+      ("rust 1 2", "rust 0 2", "bad-request"),
+      ("1,3", "start", "bad-request"),
+      (scorer[..], manager[..], "denied"),
+      ("heading", "ripening", "unknown-stage"),
+      ("1,3", "1,5", "not-planted"),
+      ("rust", "vigor", "not-due"),
+    ] {
+      expect ask(sound.replace(part, change)) == "ERROR 12 {code}\n"
+    }
+
+    expect count_writes_containing("wheat") == 0
+    expect ask(sound) == "SAVED 12\n"
+    expect count_writes_containing("wheat") == 1
+  })
+}
+
+test "a score with several faults is told of the first, in a fixed order" {
+  with_scores(() => {
+    expect ask("SCORE 1 barley 9,9 {manager} ripe smut 0 1") == "ERROR 1 bad-request\n"
+    expect ask("SCORE 2 barley 9,9 {manager} ripe smut 2 1") == "ERROR 2 denied\n"
+    expect ask("SCORE 3 barley 9,9 scorer {manager_key} ripe smut 2 1") == "ERROR 3 denied\n"
+    expect ask("SCORE 4 barley 9,9 {scorer} ripe smut 2 1") == "ERROR 4 unknown-trial\n"
+    expect ask("SCORE 5 wheat 9,9 {scorer} ripe smut 2 1") == "ERROR 5 unknown-stage\n"
+    expect ask("SCORE 6 wheat 9,9 {scorer} heading smut 2 1") == "ERROR 6 not-planted\n"
+    expect ask("SCORE 7 wheat 1,1 {scorer} heading smut 2 1") == "ERROR 7 not-due\n"
+  })
+}
+
+test "scores are recorded only with a folder, and for a trial that's sown" {
+  (trial, options) = each((sown_example(), "--listen 127.0.0.1:8090"), (Text(example), recording))
+  with_scores(trial: trial, options: options, () => {
+    expect ask("SCORE 12 wheat 1,3 {scorer} heading rust 1 2") == "ERROR 12 not-recording\n"
+    expect ask("SCORE 1 wheat 9,9 {scorer} ripe smut 1 2") == "ERROR 1 not-recording\n"
+    expect ask("SCORE 2 barley 1,3 {scorer} heading rust 1 2") == "ERROR 2 unknown-trial\n"
+    expect ask("NEXT 3 wheat start forward {scorer} heading")
+      == "PLOT 3 plot=1,1 label=B1-001 stage=heading due=height,rust\n"
+  })
+}
+
+fn score_and_crash() {
+  expect ask("SCORE 13 wheat 4,3 {scorer} tillering vigor 1 -0.5") == "SAVED 13\n"
+  kill()
+  start([])
+  expect ask("SCORE 14 wheat 4,3 {scorer} tillering vigor 1 7")
+    == "CONFLICT 14 revision=1 value=-0.5\n"
+}
+
+test "a score outlasts a crash" { with_scores(score_and_crash) }
+
+test "a second server on the folder, or a folder that can't be read, is exit code 1" {
+  with_scores(() => {
+    folder = each("scores", "trial.json")
+    ended = run_command("--listen 127.0.0.1:8091 --scores {folder} trial.json")
+    expect ended.exit_code == 1 and ended.stderr.contains(folder)
+    score_and_correct()
+  })
 }

@@ -1,58 +1,101 @@
-// The trials that an office runs, and its answer to each datagram. Nothing here changes once the
-// server has started, so a request that's lost or repeated does no harm.
-import ./access { RoleKeys }
+// The trials that an office runs, and what it decides about each datagram. Nothing here changes
+// once the server has started.
 import ./protocol { Envelope, Reply, Request }
+import ./score { Book, Record }
 import ./trial { Trial }
+import ./access { RoleKeys }
 
 pub data Office { trials: Map<Text, Trial>, keys: RoleKeys }
 
-pub fn Office.respond(self, datagram: [u8], now: Moment) -> Text? {
+// The reply to a score that's in order depends on what the ledger makes of it.
+pub type Decision = reply(Reply) | submit(Record)
+
+pub data Response { id: u32, decision: Decision }
+
+// `book` is none if the server isn't recording.
+pub fn Office.respond(self, book: read Book?, datagram: [u8], now: Moment) -> Response? {
   claim never panics
 
   // Every datagram with an id gets a reply with that id, and no other gets any.
-  claim (result is none) == (protocol.id_of(datagram) is none)
+  claim result?.id == protocol.id_of(datagram)
   claim match protocol.parse(datagram) {
-    some(Envelope { id, request: some(request) }) => result == @answer(request, now).line(id)
-    some(Envelope { id, request: none }) => result == Reply.refused(:bad_request).line(id)
+    some(Envelope { request: some(request), .. }) => result?.decision == @decide(book, request, now)
+    some(Envelope { request: none, .. }) => result?.decision == refused(:bad_request)
     none => result is none
   }
 
-  envelope = try protocol.parse(datagram)
-  reply: Reply = if envelope.request is some(request) {
-    @answer(request, now)
-  } else {
-    :refused(:bad_request)
-  }
-
-  reply.line(envelope.id)
+  Envelope { id, request } = try protocol.parse(datagram)
+  decision = if request is some(sound) { @decide(book, sound, now) } else { refused(:bad_request) }
+  Response { id, decision }
 }
 
-// A sender's address can be forged, so only a key gets more than a short error.
-fn Office.answer(self, request: Request, now: Moment) -> Reply {
-  claim if not @keys.admits(request.role, request.key) { result == :refused(:denied) }
-  claim if @keys.admits(request.role, request.key) and not @trials.has(request.trial) {
-    result == :refused(:unknown_trial)
-  }
+fn refused(refusal: protocol.Refusal) -> Decision { :reply(:refused(refusal)) }
 
-  claim if @keys.admits(request.role, request.key) and @trials.get(request.trial) is some(found) {
+// A sender's address can be forged, so only a key gets more than a short error.
+fn Office.decide(self, book: read Book?, request: Request, now: Moment) -> Decision {
+  claim if not @allows(request) { result == refused(:denied) }
+  claim if @allows(request) and not @trials.has(request.trial) { result == refused(:unknown_trial) }
+  claim if @allows(request) and @trials.get(request.trial) is some(found) {
     match request.action {
-      :next(step) => result == found.next(step, request.role, now)
+      :next(step) => result == :reply(found.next(step, request.role, now))
+      _ if book is none or found.layout.design.sown is none => result == refused(:not_recording)
+      :score(mark) => if found.cell_for(mark) returns cell {
+        result == :submit(Record { cell, score: mark.score })
+      } else {
+        result is :reply(:refused(refusal)) and found.cell_for(mark) fails why and why == refusal
+      }
     }
   }
 
-  if not @keys.admits(request.role, request.key) { return :refused(:denied) }
-  found = @trials.get(request.trial) else return :refused(:unknown_trial)
+  // Nobody who has the manager's key, and so knows the varieties, can give a score with it.
+  claim if result is :submit(_) {
+    @keys.admits(:scorer, request.key) and not @keys.admits(:manager, request.key)
+  }
+
+  if not @allows(request) { return refused(:denied) }
+  found = @trials.get(request.trial) else return refused(:unknown_trial)
   match request.action {
-    :next(step) => found.next(step, request.role, now)
+    :next(step) => :reply(found.next(step, request.role, now))
+    :score(mark) => {
+      if book is none or found.layout.design.sown is none { return refused(:not_recording) }
+      cell = found.cell_for(mark) catch refusal { return refused(refusal) }
+      :submit(Record { cell, score: mark.score })
+    }
+  }
+}
+
+fn Office.allows(self, request: Request) -> Bool {
+  is_managers_score = request.role is :manager and request.action is :score(_)
+  @keys.admits(request.role, request.key) and not is_managers_score
+}
+
+// Says that two decisions lead to the same reply. Scores may be for trials that differ, so long as
+// the same score stands in each.
+spec fn sound_alike(a: Decision, a_book: read Book?, b: Decision, b_book: read Book?) -> Bool {
+  match (a, b) {
+    (:reply(one), :reply(other)) => identical(one, other)
+    (:submit(one), :submit(other)) =>
+      one.score == other.score and a_book?.standing(one.cell) == b_book?.standing(other.cell)
+    else => false
   }
 }
 
 // Whatever is sent without the manager's key, not one byte of the reply depends on the varieties.
-pub proof fn only_a_manager_sees_varieties(a: Office, b: Office, datagram: [u8], now: Moment) {
-  require a.keys == b.keys
+pub proof fn only_a_manager_sees_varieties(
+  a: Office,
+  a_book: read Book?,
+  b: Office,
+  b_book: read Book?,
+  datagram: [u8],
+  now: Moment,
+) {
+  require a.keys == b.keys, (a_book is none) == (b_book is none)
   require every name: Text {
     match (a.trials.get(name), b.trials.get(name)) {
       (some(one), some(other)) => trial.look_alike(one, other)
+        and (a_book is none
+          or ((one.layout.design.sown is none) == (other.layout.design.sown is none)
+            and identical(a_book?.sheet(one.id), b_book?.sheet(other.id))))
       (none, none) => true
       else => false
     }
@@ -60,5 +103,10 @@ pub proof fn only_a_manager_sees_varieties(a: Office, b: Office, datagram: [u8],
 
   claim (protocol.parse(datagram)?.request is some(request)
       and a.keys.admits(:manager, request.key))
-    or a.respond(datagram, now) == b.respond(datagram, now)
+    or match (a.respond(a_book, datagram, now), b.respond(b_book, datagram, now)) {
+      (some(one), some(other)) =>
+        one.id == other.id and sound_alike(one.decision, a_book, other.decision, b_book)
+      (none, none) => true
+      else => false
+    }
 }

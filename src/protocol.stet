@@ -6,20 +6,26 @@ import ./calendar { Stage }
 import ./design { Variety }
 import ./field { Plot }
 import ./route { Direction }
+import ./score { Revision, Score, Value }
 
 pub data Request { trial: Text, role: Role, key: Text, action: Action }
 
-pub type Action = next(Step)
+pub type Action = next(Step) | score(Mark)
 
 // `from` is none at the start of a walk, and `stage` is none to go by the trial's calendar.
 pub data Step { from: Plot?, direction: Direction, stage: Text? = none }
+
+pub data Mark { plot: Plot, stage: Text, measurement: Text, score: Score }
 
 pub table Refusal | code: Str {
   bad_request     | "bad-request"
   denied          | "denied"
   unknown_trial   | "unknown-trial"
+  not_recording   | "not-recording"
   unknown_stage   | "unknown-stage"
   not_planted     | "not-planted"
+  not_due         | "not-due"
+  try_again       | "try-again"
 }
 
 // Both count from 1, and `number` runs through the whole trial, so no two plots share one.
@@ -29,29 +35,35 @@ pub fn Label.written(self) -> Text { "B{@block}-{@number.zero_pad(3)}" }
 
 pub data Stop { plot: Plot, label: Label, stage: Stage?, variety: Variety? }
 
-pub type Reply = plot(Stop) | end | refused(Refusal)
+pub type Reply = plot(Stop) | end | saved | conflict(standing: Score?) | refused(Refusal)
 
 // The id comes back in the reply, so that a handheld can tell it from a late or repeated one.
 pub data Envelope { id: u32, request: Request? }
 
-// The id of a datagram that begins with "NEXT" and a number below 2^32, whatever bytes follow.
+// The id of a datagram that begins with a verb and a number below 2^32, whatever bytes follow.
 pub spec fn id_of(datagram: [u8]) -> u32? {
   words = datagram.word_list()
-  if words.size < 2 or words[0] != "NEXT" { return none }
+  if words.size < 2 or not (words[0] == "NEXT" or words[0] == "SCORE") { return none }
   u32.of(try words[1].parse_digits(10))
 }
 
-// Returns none unless the datagram begins with "NEXT" and an id. Nothing else gets a reply, or two
+// Returns none unless the datagram begins with a verb and an id. Nothing else gets a reply, or two
 // servers could keep answering each other's errors.
 pub fn parse(datagram: [u8]) -> Envelope? {
   claim result?.id == id_of(datagram)
 
   words = datagram.words().list()
-  ["NEXT", id, ..] = words[..] else return none
-  Envelope { id: try u32.of(try id.parse_digits(10)), request: parse_request(words[2..]) }
+  [verb, id, ..] = words[..] else return none
+  request = match verb {
+    "NEXT" => parse_step(words[2..])
+    "SCORE" => parse_mark(words[2..])
+    else => return none
+  }
+
+  Envelope { id: try u32.of(try id.parse_digits(10)), request }
 }
 
-fn parse_request(words: [[u8]]) -> Request? {
+fn parse_step(words: [[u8]]) -> Request? {
   [trial, from, direction, role, key, ..] = words else return none
   if words.size > 6 { return none }
   step = Step {
@@ -61,6 +73,21 @@ fn parse_request(words: [[u8]]) -> Request? {
   }
 
   request_of(trial, role, key, :next(step))
+}
+
+fn parse_mark(words: [[u8]]) -> Request? {
+  [trial, plot, role, key, stage, measurement, revision, value] = words else return none
+  mark = Mark {
+    plot: try parse_plot(plot),
+    stage: try stage.utf8(),
+    measurement: try measurement.utf8(),
+    score: Score {
+      revision: try Revision.of(try revision.parse_digits(10)),
+      value: try Value.of(try value.utf8()),
+    },
+  }
+
+  request_of(trial, role, key, :score(mark))
 }
 
 fn request_of(trial: [u8], role: [u8], key: [u8], take action: Action) -> Request? {
@@ -84,6 +111,9 @@ pub fn Reply.line(self, id: u32) -> Text {
   match self {
     :plot(stop) => "PLOT {id} {stop.fields()}\n"
     :end => "END {id}\n"
+    :saved => "SAVED {id}\n"
+    :conflict(some(score)) => "CONFLICT {id} revision={score.revision} value={score.value}\n"
+    :conflict(none) => "CONFLICT {id} revision=0 value=\n"
     :refused(refusal) => "ERROR {id} {refusal.code}\n"
   }
 }

@@ -40,4 +40,31 @@ test "the plot in a reply can be copied into the next request" (stop: Stop, id: 
 test "no datagram makes the parser panic" (bytes: List<u8>) {
   _ = parse(bytes)
   _ = parse(concat(["NEXT 1 wheat ", bytes]))
+  _ = parse(concat(["SCORE 1 wheat 1,2 scorer k heading rust 1 ", bytes]))
+}
+
+test "a score is read with its value as it was written" {
+  mark = Mark {
+    plot: Plot { row: 2, column: 13 },
+    stage: "heading",
+    measurement: "rust",
+    score: Score { revision: 4_294_967_295, value: "-03.50" },
+  }
+
+  expect parse("SCORE 7 wheat 2,13 scorer k heading rust 4294967295 -03.50\r\n")?.request
+    == Request { trial: "wheat", role: :scorer, key: "k", action: :score(mark) }
+}
+
+test "a malformed score keeps its id" {
+  rest = each(
+    "",
+    "wheat 1,2 scorer k heading rust 1",
+    "wheat 1,2 scorer k heading rust 1 3 4",
+    "wheat 1,2 owner k heading rust 1 3",
+    "wheat 1,2 scorer k heading rust -1 3",
+    "wheat 1,2 scorer k heading rust +1 3",
+    "wheat 1,2 scorer k heading rust 4294967296 3",
+    "wheat 1,2 scorer k heading rust 18446744073709551617 3",
+  )
+  expect parse("SCORE 7 {rest}") == Envelope { id: 7, request: none }
 }

@@ -19,6 +19,12 @@ pub fn Route.new(plots: [Plot]) -> Route {
   Route { plots: copy plots, positions }
 }
 
+pub fn Route.has(self, plot: Plot) -> Bool {
+  claim result == @plots.has(plot)
+
+  @positions.has(plot)
+}
+
 // Returns the position of the plot that comes after `from`, or none at the end of the walk. A
 // walker who hasn't started passes none.
 pub fn Route.next(self, from: Plot?, direction: Direction) -> Size? fails NotOnRoute {

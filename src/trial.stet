@@ -1,11 +1,13 @@
 // A trial that's being served, and what it tells a handheld.
 import ./access { Role }
-import ./calendar { Stage }
+import ./calendar { Assessment, Stage }
 import ./layout { Layout }
-import ./protocol { Label, Reply, Step, Stop }
+import ./protocol { Label, Mark, Refusal, Reply, Step, Stop }
 import ./route { Route }
+import ./score { Cell, TrialId }
 
-pub type Trial { pub readonly layout: Layout, pub readonly route: Route }
+pub type Trial { pub readonly layout: Layout, pub readonly route: Route, pub readonly id: TrialId }
+  claim @id.name == @layout.design.name and @id.fingerprint == @layout.fingerprint()
   // The route is exactly the planted plots.
   claim @route.plots == @layout.plantings.map(planting => planting.plot)
 
@@ -13,7 +15,8 @@ pub fn Trial.new(take layout: Layout) -> Trial {
   claim result.layout == layout
 
   route = Route(layout.plantings.map(planting => planting.plot))
-  Trial { layout, route }
+  id = TrialId { name: layout.design.name, fingerprint: layout.fingerprint() }
+  Trial { layout, route, id }
 }
 
 // The caller has to check that the request's key fits its role.
@@ -74,6 +77,27 @@ pub fn Trial.stop_at(self, at: Size, role: Role, take stage: Stage?) -> Stop {
       :manager => @layout.design.entries[planting.entry].name
     },
   }
+}
+
+// Returns what the mark is a score for. Any of the stages may be scored, whatever the date.
+pub fn Trial.cell_for(self, mark: Mark) -> Cell fails Refusal {
+  claim match @layout.design.stages.first_where(stage => stage.name == mark.stage) {
+    none => fails :unknown_stage
+    some(_) if not @route.plots.has(mark.plot) => fails :not_planted
+    some(stage) if not stage.measurements.has(mark.measurement) => fails :not_due
+    some(_) => succeeds
+      and result.trial == @id
+      and result.plot == mark.plot
+      and result.assessment.stage == mark.stage
+      and result.assessment.measurement == mark.measurement
+  }
+
+  stage =
+    @layout.design.stages.first_where(listed => listed.name == mark.stage) else fail :unknown_stage
+  if not @route.has(mark.plot) { fail :not_planted }
+  measurement =
+    stage.measurements.first_where(listed => listed == mark.measurement) else fail :not_due
+  Cell { trial: @id, assessment: Assessment { stage: stage.name, measurement }, plot: mark.plot }
 }
 
 // Says that two trials have the same plots, blocks and calendar. Their seeds, their varieties and

@@ -26,6 +26,7 @@ pub proof fn a_request_reads_back(request: Request, id: u32, datagram: Str) {
   claim parse(datagram) == Envelope { id, request }
 
   number_reads_back(id, 0)
+  if request.action is :score(mark) { number_reads_back(mark.score.revision, 0) }
   if plot_in(request.action) is some(plot) {
     number_reads_back(plot.row, 0)
     number_reads_back(plot.column, 0)
@@ -60,14 +61,32 @@ pub proof fn a_reply_gives_its_plot_and_label(stop: Stop, id: u32) {
 
 // The words of a request as README.md gives them, with `from` as its PLOT.
 spec fn request_words(id: u32, request: Request, from: [u8]) -> [[u8]] {
-  Request { trial, role, key, action: :next(Step { direction, stage, .. }) } = request
-  ["NEXT", decimal(id), trial.bytes, from, direction.name.bytes, role.name.bytes, key.bytes]
-    + if stage is some(name) { [name.bytes] } else { [] }
+  Request { trial, role, key, action } = request
+  match action {
+    :next(Step { direction, stage, .. }) => [
+      "NEXT",
+      decimal(id),
+      trial.bytes,
+      from,
+      direction.name.bytes,
+      role.name.bytes,
+      key.bytes,
+    ] + if stage is some(name) { [name.bytes] } else { [] }
+    :score(Mark { stage, measurement, score, .. }) => [
+      "SCORE",
+      decimal(id),
+      trial.bytes,
+      from,
+      role.name.bytes,
+      key.bytes,
+    ] + [stage.bytes, measurement.bytes, decimal(score.revision), score.value.bytes]
+  }
 }
 
 spec fn plot_in(action: Action) -> Plot? {
   match action {
     :next(step) => step.from
+    :score(mark) => mark.plot
   }
 }
 
