@@ -1,5 +1,7 @@
 // The scores' folder, which holds a log of every score that was saved. Each start replays it.
+import backoff
 import bytes
+import io
 import server/config
 import server/wal
 import ./score { Book, Cell, Record, Score }
@@ -19,6 +21,30 @@ pub fn open(folder: Path) -> Ledger {
   }
 
   Ledger { book, log }
+}
+
+// Returns every score that was acknowledged before the call, even while a server has the folder.
+pub fn read(folder: Path) -> Book {
+  if io.stat(folder) is none { fail config.exit_error(2, "there's no folder {folder}") }
+
+  // A server that starts, or takes back a failed write, changes the file that's being read.
+  backoff.retry(
+    () => read_once(folder),
+    should_retry: e => e.cause is :busy,
+    max_attempts: 8,
+  ) catch e {
+    fail config.exit_error(1, "can't read the scores in {folder}: {e.detail()}")
+  }
+}
+
+fn read_once(folder: Path) -> Book {
+  var book = Book()
+  wal.read(folder, log_name, saved => replay(edit book, saved)) catch e {
+    if e.cause is :missing { return Book() }
+    fail e
+  }
+
+  book
 }
 
 fn replay(edit book: Book, saved: [u8]) -> Bool {

@@ -1,5 +1,5 @@
 // SCORER_KEY=… MANAGER_KEY=… plotguide --listen HOST:PORT [--scores FOLDER] TRIAL...
-// plotguide --results TRIAL
+// plotguide --results [--scores FOLDER] TRIAL
 //
 // Loads each trial's file, and then answers handhelds over UDP until it's told to stop. With
 // --results, it prints one trial's results instead.
@@ -16,6 +16,7 @@ import ./layout
 import ./ledger
 import ./office { Office }
 import ./results
+import ./score { Book }
 import ./spelling
 import ./trial { Trial }
 import ./warning
@@ -143,6 +144,18 @@ fn lay_out(given: Design) -> Trial {
   Trial(laid_out)
 }
 
+// Scores that were given in another layout would be put beside the wrong varieties.
+fn check_fingerprint(given: Trial, book: Book) {
+  claim succeeds == (book.rival_of(given.id) is none)
+
+  if book.rival_of(given.id) is some(rival) {
+    fail config.exit_error(
+      2,
+      "{rival.name} has scores for the layout {rival.fingerprint}: restore that layout, or give this trial another name",
+    )
+  }
+}
+
 fn next_datagram(socket: net.Socket) -> tasks.Next<Datagram> {
   var bytes = List<u8>()
   match Udp.receive(socket, edit bytes, max_request_size) {
@@ -180,6 +193,10 @@ fn serve(socket: net.Socket) -> Bool {
 fn run_server(address: net.Address, folder: cli.File?, files: [cli.File]) {
   served = Office { keys: access.keys_from_env(), trials: load_trials(files) }
   kept = if folder is some(named) { ledger.open(named.path()) } else { none }
+  if kept is some(opened) {
+    for _, given in served.trials { check_fingerprint(given, opened.book) }
+  }
+
   _serving = serving.begin()
   socket = net.listen_udp(address.host, address.port)
   Console.line("listening on {address}")
@@ -196,9 +213,12 @@ fn repair_until_told_to_stop() {
   )
 }
 
-fn print_results(files: [cli.File]) {
+fn print_results(folder: cli.File?, files: [cli.File]) {
   [file] = files else fail config.exit_error(2, "--results takes exactly one trial's file")
-  results.print(lay_out(settings.json_file<Design>(file.path())))
+  given = lay_out(settings.json_file<Design>(file.path()))
+  book = if folder is some(named) { ledger.read(named.path()) } else { Book() }
+  check_fingerprint(given, book)
+  results.print(given, book)
 }
 
 // The exit code is 2 for a bad option, setting or trial, and 1 for any other failure.
@@ -206,7 +226,7 @@ fn main() {
   options = cli.read<Options>("plotguide")
   match (options.listen, options.results) {
     (some(address), false) => run_server(address, options.scores, options.trials)
-    (none, true) => print_results(options.trials)
+    (none, true) => print_results(options.scores, options.trials)
     else => fail config.exit_error(2, "give either --listen or --results")
   }
 }

@@ -430,8 +430,7 @@ test "a number of four digits is warned of, and a part of three letters isn't" {
 }
 
 test "a variety that's alone in its height is served, with a warning" {
-  trial = example.replace(`"Birch Gold", "height": "tall"`, `"Birch Gold", "height": "medium"`)
-  expect warnings_of(trial, four_blocks("31ccdd84e0eeb024")) is [line]
+  expect warnings_of(another_layout(), four_blocks("31ccdd84e0eeb024")) is [line]
     and has_all(line, ["wheat", "Alder", "tall"])
 }
 
@@ -590,4 +589,115 @@ test "a second server on the folder, or a folder that can't be read, is exit cod
     expect ended.exit_code == 1 and ended.stderr.contains(folder)
     score_and_correct()
   })
+}
+
+fn score_heights() {
+  expect ask("SCORE 5 wheat 1,1 {scorer} heading height 1 92.50") == "SAVED 5\n"
+  expect ask("SCORE 6 wheat 1,2 {scorer} heading height 1 NA") == "SAVED 6\n"
+}
+
+fn with_some_scores(scene: fn()) {
+  with_scores(() => {
+    score_and_correct()
+    score_heights()
+    score_and_crash()
+    scene()
+  })
+}
+
+const printing = "SCORER_KEY= MANAGER_KEY= --results --scores scores trial.json"
+
+fn result_lines() -> List<Text> {
+  ended = run_command(printing)
+  expect ended.exit_code == 0
+  ended.stdout.lines().map(line => Text(line))
+}
+
+fn restart_with(trial: Str) {
+  send_sigterm()
+  write_file("trial.json", trial)
+  start([])
+}
+
+test "the results have each standing score beside its variety, while the server runs" {
+  with_some_scores(() => {
+    lines = result_lines()
+    expect lines.size == 25
+    expect lines[..4] + lines[24..] == [
+      "label,block,row,column,variety,tillering.vigor,heading.height,heading.rust",
+      "B1-001,1,1,1,Cedar,,92.50,4",
+      "B1-002,1,1,2,Fir,,NA,",
+      "B1-003,1,1,3,Elm 7,,,",
+      "B4-024,4,4,3,Elm 7,-0.5,,",
+    ]
+
+    write_file("trial.json", example)
+    expect result_lines() == lines
+  })
+}
+
+test "a measurement that's renamed keeps its old column" {
+  with_some_scores(() => {
+    restart_with(sown_example().replace("rust", "yellow-rust"))
+    lines = result_lines()
+    expect lines[0].ends_with(",heading.height,heading.yellow-rust,heading.rust")
+    expect lines[1] == "B1-001,1,1,1,Cedar,,92.50,,4"
+    expect ask("SCORE 1 wheat 1,1 {scorer} heading rust 2 4") == "ERROR 1 not-due\n"
+  })
+}
+
+test "columns that are no longer listed go in the byte order of their whole headings" {
+  with_scores(trial: sown_example().replace("tillering", "heading-2"), () => {
+    score_and_correct()
+    score_heights()
+    expect ask("SCORE 1 wheat 1,1 {scorer} heading-2 vigor 1 9") == "SAVED 1\n"
+    restart_with(sown_example().replace(`"heading"`, `"ripe"`))
+    expect result_lines()[..2] == [
+      "label,block,row,column,variety,tillering.vigor,ripe.height,ripe.rust,heading-2.vigor,heading.height,heading.rust",
+      "B1-001,1,1,1,Cedar,,,,9,92.50,4",
+    ]
+  })
+}
+
+fn another_layout() -> Text {
+  example.replace(`"Birch Gold", "height": "tall"`, `"Birch Gold", "height": "medium"`)
+}
+
+test "another layout can't take a name that has scores, and leaves them alone under a new name" {
+  with_some_scores(() => {
+    before = result_lines()
+    send_sigterm()
+    resown = sown_as(another_layout(), "31ccdd84e0eeb024")
+    for trial in [resown, another_layout()] {
+      write_file("trial.json", trial)
+      for ended in [run_command("{recording} trial.json"), run_command(printing)] {
+        expect ended.exit_code == 2 and not ended.stdout.contains("label")
+        expect has_all(ended.stderr, ["wheat", "8242c079b874316e"])
+      }
+    }
+
+    write_file("trial.json", resown.replace(`"wheat"`, `"wheat28"`))
+    start([])
+    expect result_lines()[1..].all(line => line.ends_with(",,,"))
+    expect ask("SCORE 1 wheat28 1,1 {scorer} heading rust 1 8") == "SAVED 1\n"
+    restart_with(sown_example())
+    expect result_lines() == before
+  })
+}
+
+test "a name with no scores is free for another layout" {
+  with_scores(() => {
+    expect ask("SCORE 1 wheat 1,1 {scorer} heading rust 2 8") == "CONFLICT 1 revision=0 value=\n"
+    restart_with(sown_as(another_layout(), "31ccdd84e0eeb024"))
+    expect ask("SCORE 2 wheat 1,1 {scorer} heading rust 1 8") == "SAVED 2\n"
+  })
+}
+
+test "the results need their folder to exist, and to be readable" {
+  for (folder, exit_code) in [("nowhere", 2), ("trial.json", 1)] {
+    ended = command_on(example, "--results --scores {folder} trial.json")
+    expect ended.exit_code == exit_code and ended.stdout == "" and ended.stderr.contains(folder)
+  }
+
+  expect command_on(example, "--results --scores . trial.json") == command_on(example)
 }

@@ -1,9 +1,9 @@
 // The trials that an office runs, and what it decides about each datagram. Nothing here changes
 // once the server has started.
+import ./access { RoleKeys }
 import ./protocol { Envelope, Reply, Request }
 import ./score { Book, Record }
 import ./trial { Trial }
-import ./access { RoleKeys }
 
 pub data Office { trials: Map<Text, Trial>, keys: RoleKeys }
 

@@ -62,6 +62,16 @@ pub fn Book.standing(self, cell: Cell) -> Score? {
   @sheet(cell.trial).standing(cell.assessment, cell.plot)
 }
 
+// Returns another layout that has scores under the trial's name, if there is one.
+pub fn Book.rival_of(self, trial: TrialId) -> TrialId? {
+  claim match result {
+    some(rival) => @sheets.has(rival) and rival.name == trial.name and rival != trial
+    none => every scored, _ in @sheets { scored.name != trial.name or scored == trial }
+  }
+
+  @sheets.keys().first_where(scored => scored.name == trial.name and scored != trial)
+}
+
 pub fn Book.put(edit self, record: Record) {
   claim @standing(record.cell) == record.score
   claim every other: Cell {
