@@ -566,6 +566,8 @@ test "scores are recorded only with a folder, and for a trial that's sown" {
   with_scores(trial: trial, options: options, () => {
     expect ask("SCORE 12 wheat 1,3 {scorer} heading rust 1 2") == "ERROR 12 not-recording\n"
     expect ask("SCORE 1 wheat 9,9 {scorer} ripe smut 1 2") == "ERROR 1 not-recording\n"
+    expect ask("MISSED 1 wheat start forward {scorer} heading") == "ERROR 1 not-recording\n"
+    expect ask("MISSED 1 wheat 9,9 forward {manager} ripe") == "ERROR 1 not-recording\n"
     expect ask("SCORE 2 barley 1,3 {scorer} heading rust 1 2") == "ERROR 2 unknown-trial\n"
     expect ask("NEXT 3 wheat start forward {scorer} heading")
       == "PLOT 3 plot=1,1 label=B1-001 stage=heading due=height,rust\n"
@@ -642,6 +644,8 @@ test "a measurement that's renamed keeps its old column" {
     lines = result_lines()
     expect lines[0].ends_with(",heading.height,heading.yellow-rust,heading.rust")
     expect lines[1] == "B1-001,1,1,1,Cedar,,92.50,,4"
+    expect ask("MISSED 15 wheat start forward {scorer} heading")
+      == "PLOT 15 plot=1,1 label=B1-001 stage=heading due=yellow-rust\n"
     expect ask("SCORE 1 wheat 1,1 {scorer} heading rust 2 4") == "ERROR 1 not-due\n"
   })
 }
@@ -700,4 +704,49 @@ test "the results need their folder to exist, and to be readable" {
   }
 
   expect command_on(example, "--results --scores . trial.json") == command_on(example)
+}
+
+test "a handheld is sent to the next plot that lacks a score, and told what it lacks" {
+  with_scores(() => {
+    score_and_correct()
+    score_heights()
+    second = "plot=1,2 label=B1-002 stage=heading due=rust"
+    for (request, reply) in [
+      ("MISSED 7 wheat start forward {scorer} heading", "PLOT 7 {second}"),
+      ("MISSED 7 wheat start forward {manager} heading", "PLOT 7 {second} variety=Fir"),
+      ("MISSED 8 wheat 1,1 forward {scorer} heading", "PLOT 8 {second}"),
+      ("MISSED 9 wheat 1,2 backward {scorer} heading", "END 9"),
+      (
+        "MISSED 10 wheat start forward {scorer} tillering",
+        "PLOT 10 plot=1,1 label=B1-001 stage=tillering due=vigor",
+      ),
+      ("MISSED 10 wheat start forward {scorer} harvested", "END 10"),
+      (
+        "NEXT 11 wheat start forward {scorer} heading",
+        "PLOT 11 plot=1,1 label=B1-001 stage=heading due=height,rust",
+      ),
+    ] {
+      expect ask(request) == "{reply}\n"
+    }
+  })
+}
+
+test "what's missed goes by the calendar, and nothing is missed before the first stage" {
+  with_scores(() => {
+    request = "MISSED 1 wheat start backward {scorer}"
+    expect ask(request) == "END 1\n"
+    move_clock(24h * 15)
+    expect ask(request) == "PLOT 1 plot=4,3 label=B4-024 stage=tillering due=vigor\n"
+  })
+}
+
+test "MISSED with several faults is told of the first, in a fixed order" {
+  with_scores(() => {
+    expect ask("MISSED 1 barley 9,9 north scorer guess ripe") == "ERROR 1 bad-request\n"
+    expect ask("MISSED 2 barley 9,9 forward manager {scorer_key} ripe") == "ERROR 2 denied\n"
+    expect ask("MISSED 3 barley 9,9 forward {scorer} ripe") == "ERROR 3 unknown-trial\n"
+    expect ask("MISSED 4 wheat 9,9 forward {scorer} ripe") == "ERROR 4 unknown-stage\n"
+    expect ask("MISSED 5 wheat 9,9 forward {scorer} harvested") == "ERROR 5 not-planted\n"
+    expect ask("MISSED 6 wheat 9,9 forward {scorer}") == "ERROR 6 not-planted\n"
+  })
 }

@@ -2,7 +2,7 @@
 // once the server has started.
 import ./access { RoleKeys }
 import ./protocol { Envelope, Reply, Request }
-import ./score { Book, Record }
+import ./score { Book, Record, Sheet }
 import ./trial { Trial }
 
 pub data Office { trials: Map<Text, Trial>, keys: RoleKeys }
@@ -39,6 +39,8 @@ fn Office.decide(self, book: read Book?, request: Request, now: Moment) -> Decis
     match request.action {
       :next(step) => result == :reply(found.next(step, request.role, now))
       _ if book is none or found.layout.design.sown is none => result == refused(:not_recording)
+      :missed(step) => book is some(kept)
+        and result == :reply(found.missed(step, request.role, kept.sheet(found.id), now))
       :score(mark) => if found.cell_for(mark) returns cell {
         result == :submit(Record { cell, score: mark.score })
       } else {
@@ -56,12 +58,21 @@ fn Office.decide(self, book: read Book?, request: Request, now: Moment) -> Decis
   found = @trials.get(request.trial) else return refused(:unknown_trial)
   match request.action {
     :next(step) => :reply(found.next(step, request.role, now))
+    :missed(step) => {
+      sheet = sheet_for(found, book) else return refused(:not_recording)
+      :reply(found.missed(step, request.role, sheet, now))
+    }
     :score(mark) => {
-      if book is none or found.layout.design.sown is none { return refused(:not_recording) }
+      if sheet_for(found, book) is none { return refused(:not_recording) }
       cell = found.cell_for(mark) catch refusal { return refused(refusal) }
       :submit(Record { cell, score: mark.score })
     }
   }
+}
+
+// Returns none if the trial isn't being recorded. Until it's sown, its layout may still change.
+fn sheet_for(given: Trial, book: read Book?) -> read Sheet? {
+  if given.layout.design.sown is none { none } else { book?.sheet(given.id) }
 }
 
 fn Office.allows(self, request: Request) -> Bool {

@@ -10,7 +10,7 @@ import ./score { Revision, Score, Value }
 
 pub data Request { trial: Text, role: Role, key: Text, action: Action }
 
-pub type Action = next(Step) | score(Mark)
+pub type Action = next(Step) | missed(Step) | score(Mark)
 
 // `from` is none at the start of a walk, and `stage` is none to go by the trial's calendar.
 pub data Step { from: Plot?, direction: Direction, stage: Text? = none }
@@ -43,7 +43,10 @@ pub data Envelope { id: u32, request: Request? }
 // The id of a datagram that begins with a verb and a number below 2^32, whatever bytes follow.
 pub spec fn id_of(datagram: [u8]) -> u32? {
   words = datagram.word_list()
-  if words.size < 2 or not (words[0] == "NEXT" or words[0] == "SCORE") { return none }
+  if words.size < 2 or not (words[0] == "NEXT" or words[0] == "MISSED" or words[0] == "SCORE") {
+    return none
+  }
+
   u32.of(try words[1].parse_digits(10))
 }
 
@@ -55,7 +58,8 @@ pub fn parse(datagram: [u8]) -> Envelope? {
   words = datagram.words().list()
   [verb, id, ..] = words[..] else return none
   request = match verb {
-    "NEXT" => parse_step(words[2..])
+    "NEXT" => parse_step(words[2..], step => :next(step))
+    "MISSED" => parse_step(words[2..], step => :missed(step))
     "SCORE" => parse_mark(words[2..])
     else => return none
   }
@@ -63,7 +67,7 @@ pub fn parse(datagram: [u8]) -> Envelope? {
   Envelope { id: try u32.of(try id.parse_digits(10)), request }
 }
 
-fn parse_step(words: [[u8]]) -> Request? {
+fn parse_step(words: [[u8]], action_for: fn(Step) -> Action) -> Request? {
   [trial, from, direction, role, key, ..] = words else return none
   if words.size > 6 { return none }
   step = Step {
@@ -72,7 +76,7 @@ fn parse_step(words: [[u8]]) -> Request? {
     stage: if words.get(5) is some(stage) { try stage.utf8() } else { none },
   }
 
-  request_of(trial, role, key, :next(step))
+  request_of(trial, role, key, action_for(step))
 }
 
 fn parse_mark(words: [[u8]]) -> Request? {

@@ -19,11 +19,13 @@ test "a malformed request keeps its id" {
     "wheat -1,2 forward scorer k",
     "wheat 1,99999999999999999999 forward scorer k",
   )
-  expect parse("NEXT 7 {rest}") == Envelope { id: 7, request: none }
+  expect parse("{each("NEXT", "MISSED")} 7 {rest}") == Envelope { id: 7, request: none }
 }
 
 test "a datagram with no id isn't a request" {
-  expect parse(each("", "NEXT", "NEXT x", "NEXT 4294967296", "END 7", "next 7")) is none
+  expect parse(
+    each("", "NEXT", "NEXT x", "NEXT 4294967296", "END 7", "next 7", "MISSED", "SCORE x")
+  ) is none
 }
 
 test "no reply is taken for a request" (reply: Reply, id: u32) {

@@ -41,6 +41,44 @@ pub fn Route.next(self, from: Plot?, direction: Direction) -> Size? fails NotOnR
   if 0 <= position < @plots.size { position } else { none }
 }
 
+// Says that the position `at` is still to come for a walker who's at `from`.
+pub spec fn Route.is_ahead(self, at: Int, from: Plot?, direction: Direction) -> Bool {
+  0 <= at < @plots.size and every here, plot in @plots {
+    if from == plot { comes_before(here, at, direction) }
+  }
+}
+
+pub spec fn comes_before(one: Int, other: Int, direction: Direction) -> Bool {
+  if direction is :forward { one < other } else { one > other }
+}
+
+// Like `next`, but passes over the plots that aren't wanted.
+pub fn Route.next_where(
+  self,
+  from: Plot?,
+  direction: Direction,
+  is_wanted: pure fn(Plot) -> Bool,
+) -> Size? fails NotOnRoute {
+  claim fails == (from is some(plot) and not @plots.has(plot))
+  claim if succeeds and result is some(at) {
+    @is_ahead(at, from, direction) and is_wanted(@plots[at])
+  }
+
+  claim if succeeds {
+    every other, plot in @plots {
+      if @is_ahead(other, from, direction) and is_wanted(plot) {
+        result is some(at) and not comes_before(other, at, direction)
+      }
+    }
+  }
+
+  first = try @next(from, direction)
+  match direction {
+    :forward => first + try @plots[first..].find_where(is_wanted)
+    :backward => @plots[..first + 1].find_last_where(is_wanted)
+  }
+}
+
 // What a handheld does: it asks for the next plot until there's none. The server never calls this.
 // It's here for its claims, which say that every plot is visited once, and that the walk ends.
 pub fn Route.walk(self, direction: Direction) -> List<Plot> {

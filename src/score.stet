@@ -39,6 +39,10 @@ pub fn Sheet.standing(self, assessment: Assessment, plot: Plot) -> Score? {
   (try @scores.get(assessment)).get(plot)
 }
 
+pub fn Sheet.lacks_any(self, assessments: [Assessment], plot: Plot) -> Bool {
+  assessments.any(assessment => @standing(assessment, plot) is none)
+}
+
 // Scores are only of use beside the layout that they were given in.
 pub data TrialId { name: Word, fingerprint: Text }
 

@@ -1,10 +1,12 @@
 // A trial that's being served, and what it tells a handheld.
 import ./access { Role }
-import ./calendar { Assessment, Stage }
+import ./calendar { Assessment, Measurements, Stage }
+import ./field { Plot }
 import ./layout { Layout }
 import ./protocol { Label, Mark, Refusal, Reply, Step, Stop }
 import ./route { Route }
-import ./score { Cell, TrialId }
+import ./score { Cell, Sheet, TrialId }
+import ./word { Word }
 
 pub type Trial { pub readonly layout: Layout, pub readonly route: Route, pub readonly id: TrialId }
   claim @id.name == @layout.design.name and @id.fingerprint == @layout.fingerprint()
@@ -65,6 +67,55 @@ pub fn Trial.next(self, step: Step, role: Role, now: Moment) -> Reply {
   :plot(@stop_at(next else return :end, role, stage))
 }
 
+spec fn is_lacking(sheet: Sheet, stage: Stage, measurement: Word, plot: Plot) -> Bool {
+  sheet.standing(Assessment { stage: stage.name, measurement }, plot) is none
+}
+
+spec fn lacks_a_score(sheet: Sheet, stage: Stage?, plot: Plot) -> Bool {
+  stage is some(current)
+    and any measurement in current.measurements { is_lacking(sheet, current, measurement, plot) }
+}
+
+// Answers as `next` does, but passes over the plots that have every score that's due.
+pub fn Trial.missed(self, step: Step, role: Role, sheet: Sheet, now: Moment) -> Reply {
+  claim if result is :refused(_) or @next(step, role, now) is :refused(_) {
+    result == @next(step, role, now)
+  }
+
+  // The plot is the first one ahead that lacks a score, and just what it lacks is due.
+  claim if calendar.stage_for(@layout.design.stages, step.stage, now) returns stage
+      and @route.next_where(
+        step.from,
+        step.direction,
+        plot => lacks_a_score(sheet, stage, plot),
+      ) returns found {
+    match found {
+      some(at) => stage is some(current)
+        and result is :plot(stop)
+        and stop == @stop_at(at, role, stop.stage)
+        and stop.stage is some(told)
+        and told.name == current.name
+        and told.measurements
+          == current.measurements.filter(due => is_lacking(sheet, current, due, stop.plot))
+      none => result is :end
+    }
+  }
+
+  stage = calendar.stage_for(@layout.design.stages, step.stage, now) catch _ {
+    return :refused(:unknown_stage)
+  }
+
+  due = stage?.assessments() else []
+  next = @route.next_where(step.from, step.direction, plot => sheet.lacks_any(due, plot)) catch _ {
+    return :refused(:not_planted)
+  }
+
+  (some(at), some(current)) = (next, stage) else return :end
+  lacking = due.filter(assessment => sheet.standing(assessment, @route.plots[at]) is none)
+  measurements = Measurements(lacking.map(assessment => assessment.measurement))
+  :plot(@stop_at(at, role, Stage { ..current, measurements }))
+}
+
 // What someone in that role is told of the plot at position `at` of the walk.
 pub fn Trial.stop_at(self, at: Size, role: Role, take stage: Stage?) -> Stop {
   planting = @layout.plantings[at]
@@ -109,8 +160,9 @@ pub spec fn look_alike(a: Trial, b: Trial) -> Bool {
 }
 
 // A scorer can't tell such trials apart, so no label can link a variety's plots.
-pub proof fn scorer_is_blind(a: Trial, b: Trial, step: Step, now: Moment) {
+pub proof fn scorer_is_blind(a: Trial, b: Trial, step: Step, sheet: Sheet, now: Moment) {
   require look_alike(a, b)
 
   claim identical(a.next(step, :scorer, now), b.next(step, :scorer, now))
+  claim identical(a.missed(step, :scorer, sheet, now), b.missed(step, :scorer, sheet, now))
 }

@@ -63,29 +63,25 @@ pub proof fn a_reply_gives_its_plot_and_label(stop: Stop, id: u32) {
 spec fn request_words(id: u32, request: Request, from: [u8]) -> [[u8]] {
   Request { trial, role, key, action } = request
   match action {
-    :next(Step { direction, stage, .. }) => [
-      "NEXT",
-      decimal(id),
-      trial.bytes,
-      from,
-      direction.name.bytes,
-      role.name.bytes,
-      key.bytes,
-    ] + if stage is some(name) { [name.bytes] } else { [] }
-    :score(Mark { stage, measurement, score, .. }) => [
-      "SCORE",
-      decimal(id),
-      trial.bytes,
-      from,
-      role.name.bytes,
-      key.bytes,
-    ] + [stage.bytes, measurement.bytes, decimal(score.revision), score.value.bytes]
+    :next(step) => ["NEXT", decimal(id), trial.bytes, from] + step_words(step, role, key)
+    :missed(step) => ["MISSED", decimal(id), trial.bytes, from] + step_words(step, role, key)
+    :score(mark) => ["SCORE", decimal(id), trial.bytes, from] + mark_words(mark, role, key)
   }
+}
+
+spec fn step_words(step: Step, role: Role, key: Str) -> [[u8]] {
+  [step.direction.name.bytes, role.name.bytes, key.bytes]
+    + if step.stage is some(name) { [name.bytes] } else { [] }
+}
+
+spec fn mark_words(mark: Mark, role: Role, key: Str) -> [[u8]] {
+  Mark { stage, measurement, score: Score { revision, value }, .. } = mark
+  [role.name.bytes, key.bytes, stage.bytes, measurement.bytes, decimal(revision), value.bytes]
 }
 
 spec fn plot_in(action: Action) -> Plot? {
   match action {
-    :next(step) => step.from
+    :next(step) | :missed(step) => step.from
     :score(mark) => mark.plot
   }
 }
