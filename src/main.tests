@@ -1,13 +1,17 @@
 // These tests run the real main on a simulated network and clock.
+import bytes
 import json
 import tasks
 import time
 import unicode
 import server/scenarios {
-  checkpoint, count_writes_containing, kill, start, write_file, move_clock, run_command,
-  send_sigterm, udp_connect_to, write_bytes,
+  checkpoint, count_writes_containing, kill, power_loss, set_disk_fault, start, wait_for,
+  write_file, move_clock, run_command, send_sigterm, udp_connect_to, write_bytes,
 }
+import server/wal
+import ./calendar
 import ./design { Entries, Entry, Variety }
+import ./field
 
 with scenarios
 
@@ -748,5 +752,221 @@ test "MISSED with several faults is told of the first, in a fixed order" {
     expect ask("MISSED 4 wheat 9,9 forward {scorer} ripe") == "ERROR 4 unknown-stage\n"
     expect ask("MISSED 5 wheat 9,9 forward {scorer} harvested") == "ERROR 5 not-planted\n"
     expect ask("MISSED 6 wheat 9,9 forward {scorer}") == "ERROR 6 not-planted\n"
+  })
+}
+
+// It's quick to lay out, which suits a test that starts the server many times.
+fn small_trial() -> Text { sown_as(wheat, "6bbca07f91196755") }
+
+test "of handhelds that score one plot at once, one is saved and the others are told its value" {
+  with_scores(trial: small_trial(), () => {
+    for number in 0..4 { udp_connect_to("handheld-{number}", 8090) }
+
+    replies = simulate(only: [], () => tasks.map_index(4, number => {
+      ask("SCORE {number} wheat 1,1 {scorer} heading rust 1 {number}", "handheld-{number}")
+    }))
+
+    winner = replies.find_where(reply => reply.starts_with("SAVED")) else panic("one is saved")
+    for number, reply in replies {
+      lost = "CONFLICT {number} revision=1 value={winner}\n"
+      expect reply == if number == winner { "SAVED {number}\n" } else { lost }
+    }
+  })
+}
+
+// Each revision's value is its own number.
+fn rust_score(plot: Str, revision: Int) -> Text {
+  "SCORE 1 wheat {plot} {scorer} heading rust {revision} {revision}"
+}
+
+fn standing_revision(plot: Str) -> Int {
+  reply = ask(rust_score(plot, 99))
+  if reply == "CONFLICT 1 revision=0 value=\n" { return 0 }
+  [1, 2, 3].first_where(revision => reply == "CONFLICT 1 revision={revision} value={revision}\n")
+    else panic("the reply was {reply}")
+}
+
+test "whatever fails, an acknowledged score stands, and sending one again saves it" {
+  with_scores(trial: small_trial(), () => {
+    expect ask(rust_score("1,1", 1)) == "SAVED 1\n"
+
+    // Each datagram has its own handheld, so that a late reply isn't taken for the next one's.
+    for number in 0..4 { udp_connect_to("handheld-{number}", 8090) }
+
+    var acknowledged = 1
+    simulate(() => {
+      for number, revision in [2, 2, 3, 1] {
+        if ask(rust_score("1,1", revision), "handheld-{number}") == "SAVED 1\n" {
+          acknowledged = max(acknowledged, revision)
+        }
+      }
+    })
+
+    // After a crash on a full disk, saving takes some seconds to work again.
+    wait_for(1m, () => ask(rust_score("1,2", 1)) == "SAVED 1\n")
+    standing = standing_revision("1,1")
+    expect standing >= acknowledged
+    for revision in standing..=3 { expect ask(rust_score("1,1", revision)) == "SAVED 1\n" }
+
+    power_loss()
+    start([])
+    expect standing_revision("1,1") == 3 and standing_revision("1,2") == 1
+  })
+}
+
+test "a power cut straight after a reply doesn't lose the score" {
+  with_scores(
+    () => for revision in 1..=3 {
+      expect ask(rust_score("1,1", revision)) == "SAVED 1\n"
+      power_loss()
+      start([])
+      expect standing_revision("1,1") == revision
+    }
+  )
+}
+
+test "while the disk fails, a score gets try-again and its plot is still missed" {
+  with_scores(() => {
+    score_heights()
+    set_disk_fault(each(:full, :error))
+    expect ask(rust_score("1,1", 1)) == "ERROR 1 try-again\n"
+    expect standing_revision("1,1") == 0
+    expect ask("MISSED 2 wheat start forward {scorer} heading")
+      == "PLOT 2 plot=1,1 label=B1-001 stage=heading due=rust\n"
+    expect result_lines()[1] == "B1-001,1,1,1,Cedar,,92.50,"
+
+    set_disk_fault(:ok)
+    expect ask(rust_score("1,1", 1)) == "SAVED 1\n"
+  })
+}
+
+test "a server that restarts on a full disk keeps its scores, and saves again once there's room" {
+  with_scores(() => {
+    expect ask(rust_score("1,1", 1)) == "SAVED 1\n"
+    kill()
+    set_disk_fault(:full)
+    start([])
+    expect ask("NEXT 1 wheat 1,1 backward {scorer}") == "END 1\n"
+    expect ask(rust_score("1,1", 1)) == "SAVED 1\n"
+    expect ask(rust_score("1,1", 2)) == "ERROR 1 try-again\n"
+
+    set_disk_fault(:ok)
+    expect ask(rust_score("1,1", 2)) == "SAVED 1\n"
+  })
+}
+
+// Leaves the log as a server does that's killed between writing revision 1 and syncing it.
+fn write_without_sync() {
+  cell = score.Cell {
+    trial: score.TrialId { name: "wheat", fingerprint: "8242c079b874316e" },
+    assessment: calendar.Assessment { stage: "heading", measurement: "rust" },
+    plot: field.Plot { row: 1, column: 1 },
+  }
+
+  record = score.Record { cell, score: score.Score { revision: 1, value: "1" } }
+  var log = wal.open("scores", "scores", _ => true)
+  with wal.Wal = edit log { _ = wal.write(bytes.encode(record)) }
+  wal.crashed(log)
+}
+
+test "a score that was never synced isn't acknowledged until the disk has room to make it safe" {
+  with_scores(() => {
+    kill()
+    write_without_sync()
+    set_disk_fault(:full)
+    start([])
+    for revision in [1, 2] {
+      expect ask(rust_score("1,1", revision)) == "ERROR 1 try-again\n"
+    }
+
+    set_disk_fault(:ok)
+    wait_for(1m, () => ask(rust_score("1,1", 1)) == "SAVED 1\n")
+    power_loss()
+    start([])
+    expect standing_revision("1,1") == 1
+  })
+}
+
+// The four plots of `wheat` in walking order, and what a handheld may send for them.
+table Spot | plot: Str | label: Str {
+  first    | "1,1"     | "B1-001"
+  second   | "1,2"     | "B1-002"
+  third    | "2,3"     | "B2-003"
+  fourth   | "2,2"     | "B2-004"
+}
+
+type Trait = height | rust
+
+table Written | value: Str {
+  whole       | "3"
+  with_point  | "3.0"
+  unscorable  | "NA"
+}
+
+type SmallRevision = Int where 1 <= it <= 3
+type Event = sent(Spot, Trait, SmallRevision, Written) | filled(Spot) | crashed
+type Season = List<Event> where it.size <= 20
+
+// A plain model of the ticket's rules. It lists the values that were saved, oldest first.
+type Paper { values: Map<(Spot, Trait), List<Text>> = Map() }
+
+fn Paper.saved(self, spot: Spot, kind: Trait) -> List<Text> { @values.get((spot, kind)) else [] }
+
+fn Paper.send(edit self, spot: Spot, kind: Trait, revision: Int, value: Str) {
+  saved = @saved(spot, kind)
+  standing = saved.last() else ""
+  reply = ask("SCORE 1 wheat {spot.plot} {scorer} heading {kind.name} {revision} {value}")
+  if revision == saved.size + 1 or (revision == saved.size and value == standing) {
+    expect reply == "SAVED 1\n"
+  } else {
+    expect reply == "CONFLICT 1 revision={saved.size} value={standing}\n"
+  }
+
+  if revision == saved.size + 1 { @values.get_or_insert((spot, kind), []).push(value) }
+}
+
+fn Paper.check_walk(self, direction: Str, spots: [Spot]) {
+  var from = "start"
+  for spot in spots {
+    due = Trait.all.filter(kind => @saved(spot, kind).is_empty()).map(kind => kind.name)
+    if due.is_empty() { continue }
+    expect ask("MISSED 1 wheat {from} {direction} {scorer} heading")
+      == "PLOT 1 plot={spot.plot} label={spot.label} stage=heading due={due.join(",")}\n"
+    from = spot.plot
+  }
+
+  expect ask("MISSED 1 wheat {from} {direction} {scorer} heading") == "END 1\n"
+}
+
+fn Paper.check_results(self) {
+  var from = "start", expected: List<Text> = []
+  for spot in Spot.all {
+    told = ask("NEXT 1 wheat {from} forward {manager}").trim()
+    variety = told.cut_text(" variety=").1 else panic("a manager is told the variety")
+    values = Trait.all.map(kind => @saved(spot, kind).last() else "")
+    expected.push("{spot.label},{spot.label[1..2]},{spot.plot},{variety},{values.join(",")}")
+    from = spot.plot
+  }
+
+  expect result_lines()[1..] == expected
+}
+
+test "replies, missed plots and results agree with scores kept on paper" (season: Season) {
+  with_scores(trial: small_trial(), () => {
+    var paper = Paper {}
+    for event in season {
+      match event {
+        :sent(spot, kind, revision, written) => paper.send(spot, kind, revision, written.value)
+        :filled(spot) => for kind in Trait.all { paper.send(spot, kind, 1, "{Int(spot)}") }
+        :crashed => {
+          power_loss()
+          start([])
+        }
+      }
+    }
+
+    paper.check_walk("forward", Spot.all)
+    paper.check_walk("backward", Spot.all.reversed())
+    paper.check_results()
   })
 }
