@@ -9,23 +9,31 @@ PORT = int(os.environ["PORT"])
 KEYS = {"scorer": "s" * 16, "manager": "m" * 128}
 
 
-@contextmanager
-def serving(trials, log=None):
-    """Serves the trials, and yields the line that the server printed for each. `log` takes its standard error."""
-    files = [f"{trial['name']}.json" for trial in trials]
-    for file, trial in zip(files, trials):
-        Path(file).write_text(json.dumps(trial))
-
+def start(files, options=(), log=None):
+    """Returns the server once it's listening, and the line that it printed for each trial."""
     server = subprocess.Popen(
-        [os.environ["PROGRAM"], "--listen", f"127.0.0.1:{PORT}", *files],
+        [os.environ["PROGRAM"], "--listen", f"127.0.0.1:{PORT}", *options, *files],
         env={**os.environ, "SCORER_KEY": KEYS["scorer"], "MANAGER_KEY": KEYS["manager"]},
         stdout=subprocess.PIPE,
         stderr=log,
         text=True,
     )
+    lines = [server.stdout.readline() for _ in files]
+    if not server.stdout.readline().startswith("listening"):
+        server.kill()
+        raise AssertionError("the server didn't start")
+    return server, lines
+
+
+@contextmanager
+def serving(trials, log=None, options=()):
+    """Serves the trials, and yields the line that the server printed for each. `log` takes its standard error."""
+    files = [f"{trial['name']}.json" for trial in trials]
+    for file, trial in zip(files, trials):
+        Path(file).write_text(json.dumps(trial))
+
+    server, lines = start(files, options, log)
     try:
-        lines = [server.stdout.readline() for _ in trials]
-        assert server.stdout.readline().startswith("listening"), "the server didn't start"
         yield lines
         server.terminate()
         assert server.wait(10) == 0
