@@ -26,10 +26,11 @@ pub fn open(folder: Path) -> Ledger {
 // Returns every score that was acknowledged before the call, even while a server has the folder.
 pub fn read(folder: Path) -> Book {
   if io.stat(folder) is none { fail config.exit_error(2, "there's no folder {folder}") }
+  if not has_log(folder) { return Book() }
 
   // A server that starts, or takes back a failed write, changes the file that's being read.
   backoff.retry(
-    () => read_once(folder),
+    () => read_log(folder),
     should_retry: e => e.cause is :busy,
     max_attempts: 8,
   ) catch e {
@@ -37,13 +38,16 @@ pub fn read(folder: Path) -> Book {
   }
 }
 
-fn read_once(folder: Path) -> Book {
-  var book = Book()
-  wal.read(folder, log_name, saved => replay(edit book, saved)) catch e {
-    if e.cause is :missing { return Book() }
-    fail e
-  }
+// `wal.read` also calls a log missing if one of its two files is, though the other may have scores.
+fn has_log(folder: Path) -> Bool {
+  io.list(folder).any(entry => {
+    (entry.name == "{log_name}.0" or entry.name == "{log_name}.1") and entry.stat.size > 0
+  })
+}
 
+fn read_log(folder: Path) -> Book {
+  var book = Book()
+  wal.read(folder, log_name, saved => replay(edit book, saved))
   book
 }
 

@@ -5,8 +5,9 @@ import tasks
 import time
 import unicode
 import server/scenarios {
-  checkpoint, count_writes_containing, kill, power_loss, set_disk_fault, start, wait_for,
-  write_file, move_clock, run_command, send_sigterm, udp_connect_to, write_bytes,
+  checkpoint, count_writes_containing, kill, power_loss, read_file_bytes, remove_file,
+  set_disk_fault, start, wait_for, write_file, move_clock, run_command, send_sigterm,
+  udp_connect_to, write_bytes,
 }
 import server/wal
 import ./calendar
@@ -968,5 +969,26 @@ test "replies, missed plots and results agree with scores kept on paper" (season
     paper.check_walk("forward", Spot.all)
     paper.check_walk("backward", Spot.all.reversed())
     paper.check_results()
+  })
+}
+
+test "a folder that has lost part of its log isn't taken for one with no scores" {
+  with_some_scores(() => {
+    send_sigterm()
+    remove_file(each("scores/scores.0", "scores/scores.1"))
+    ended = run_command(printing)
+    expect ended.exit_code == 1 and ended.stdout == ""
+  })
+}
+
+test "a damaged log is exit code 1, for the server and the results" {
+  with_some_scores(() => {
+    send_sigterm()
+    for file in ["scores/scores.0", "scores/scores.1"] {
+      write_file(file, (read_file_bytes(file) else panic("it's there")).replace("92.50", "92.60"))
+    }
+
+    expect run_command("{recording} trial.json").exit_code == 1
+    expect run_command(printing).exit_code == 1
   })
 }
