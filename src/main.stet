@@ -25,7 +25,7 @@ import ./warning
 claim never uses Udp except [net.listen_udp, Udp.receive, Udp.reply]
 
 claim before Udp.reply(_, _, bytes) {
-  any Front.answer(_, _) returned some(line) { bytes == line.bytes }
+  any Desk.answer(_, _, _) returned some(line) { bytes == line.bytes }
 }
 
 const max_request_size = 512

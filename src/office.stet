@@ -91,6 +91,18 @@ spec fn sound_alike(a: Decision, a_book: read Book?, b: Decision, b_book: read B
   }
 }
 
+// Says that two offices have the same keys, and trials that look alike and have the same scores.
+spec fn look_alike(a: Office, a_book: read Book?, b: Office, b_book: read Book?) -> Bool {
+  a.keys == b.keys and every name: Text {
+    match (a.trials.get(name), b.trials.get(name)) {
+      (some(one), some(other)) =>
+        trial.look_alike(one, other) and identical(sheet_for(one, a_book), sheet_for(other, b_book))
+      (none, none) => true
+      else => false
+    }
+  }
+}
+
 // Whatever is sent without the manager's key, not one byte of the reply depends on the varieties.
 pub proof fn only_a_manager_sees_varieties(
   a: Office,
@@ -100,17 +112,7 @@ pub proof fn only_a_manager_sees_varieties(
   datagram: [u8],
   now: Moment,
 ) {
-  require a.keys == b.keys, (a_book is none) == (b_book is none)
-  require every name: Text {
-    match (a.trials.get(name), b.trials.get(name)) {
-      (some(one), some(other)) => trial.look_alike(one, other)
-        and (a_book is none
-          or ((one.layout.design.sown is none) == (other.layout.design.sown is none)
-            and identical(a_book?.sheet(one.id), b_book?.sheet(other.id))))
-      (none, none) => true
-      else => false
-    }
-  }
+  require look_alike(a, a_book, b, b_book)
 
   claim (protocol.parse(datagram)?.request is some(request)
       and a.keys.admits(:manager, request.key))
@@ -120,4 +122,28 @@ pub proof fn only_a_manager_sees_varieties(
       (none, none) => true
       else => false
     }
+
+  if protocol.parse(datagram)?.request is some(request)
+      and not a.keys.admits(:manager, request.key) {
+    decided_alike(a, a_book, b, b_book, request, now)
+  }
+}
+
+proof fn decided_alike(
+  a: Office,
+  a_book: read Book?,
+  b: Office,
+  b_book: read Book?,
+  request: Request,
+  now: Moment,
+) {
+  require look_alike(a, a_book, b, b_book), not a.keys.admits(:manager, request.key)
+  claim sound_alike(a.decide(a_book, request, now), a_book, b.decide(b_book, request, now), b_book)
+
+  if a.trials.get(request.trial) is some(one) and b.trials.get(request.trial) is some(other) {
+    if request.action is :next(step) { trial.scorer_is_blind(one, other, step, now) }
+    if request.action is :missed(step) and sheet_for(one, a_book) is some(sheet) {
+      trial.missed_is_blind(one, other, step, sheet, now)
+    }
+  }
 }

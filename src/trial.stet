@@ -4,7 +4,7 @@ import ./calendar { Assessment, Measurements, Stage }
 import ./field { Plot }
 import ./layout { Layout }
 import ./protocol { Label, Mark, Refusal, Reply, Step, Stop }
-import ./route { Route }
+import ./route { Direction, Route }
 import ./score { Cell, Sheet, TrialId }
 import ./word { Word }
 
@@ -82,22 +82,26 @@ pub fn Trial.missed(self, step: Step, role: Role, sheet: Sheet, now: Moment) -> 
     result == @next(step, role, now)
   }
 
-  // The plot is the first one ahead that lacks a score, and just what it lacks is due.
-  claim if calendar.stage_for(@layout.design.stages, step.stage, now) returns stage
-      and @route.next_where(
-        step.from,
-        step.direction,
-        plot => lacks_a_score(sheet, stage, plot),
-      ) returns found {
-    match found {
-      some(at) => stage is some(current)
-        and result is :plot(stop)
-        and stop == @stop_at(at, role, stop.stage)
-        and stop.stage is some(told)
-        and told.name == current.name
-        and told.measurements
-          == current.measurements.filter(due => is_lacking(sheet, current, due, stop.plot))
-      none => result is :end
+  // The plot is one that's ahead and lacks a score, and just what it lacks is due.
+  claim if result is :plot(stop) {
+    calendar.stage_for(@layout.design.stages, step.stage, now) returns some(stage)
+      and lacks_a_score(sheet, stage, stop.plot)
+      and stop.stage is some(told)
+      and told.name == stage.name
+      and told.measurements
+        == stage.measurements.filter(due => is_lacking(sheet, stage, due, stop.plot))
+      and any at in 0..@route.plots.size {
+        @route.is_ahead(at, step.from, step.direction) and stop == @stop_at(at, role, stop.stage)
+      }
+  }
+
+  // No plot that lacks a score is passed over.
+  claim if result is not :refused(_)
+      and calendar.stage_for(@layout.design.stages, step.stage, now) returns stage {
+    every at, plot in @route.plots {
+      if @route.is_ahead(at, step.from, step.direction) and lacks_a_score(sheet, stage, plot) {
+        result is :plot(stop) and not route.comes_before(at, stop.label.number - 1, step.direction)
+      }
     }
   }
 
@@ -105,15 +109,27 @@ pub fn Trial.missed(self, step: Step, role: Role, sheet: Sheet, now: Moment) -> 
     return :refused(:unknown_stage)
   }
 
+  next = next_lacking(@route, step, stage, sheet) catch _ { return :refused(:not_planted) }
+  (some(at), some(current)) = (next, stage) else return :end
+  :plot(@stop_at(at, role, still_due(current, sheet, @route.plots[at])))
+}
+
+fn next_lacking(walked: Route, step: Step, stage: Stage?, sheet: Sheet) -> Size? {
   due = stage?.assessments() else []
-  next = @route.next_where(step.from, step.direction, plot => sheet.lacks_any(due, plot)) catch _ {
-    return :refused(:not_planted)
+  prove every plot: Plot {
+    sheet.lacks_any(due, plot) == lacks_a_score(sheet, stage, plot)
   }
 
-  (some(at), some(current)) = (next, stage) else return :end
-  lacking = due.filter(assessment => sheet.standing(assessment, @route.plots[at]) is none)
-  measurements = Measurements(lacking.map(assessment => assessment.measurement))
-  :plot(@stop_at(at, role, Stage { ..current, measurements }))
+  walked.next_where(step.from, step.direction, plot => sheet.lacks_any(due, plot))
+}
+
+// Returns the stage with just the measurements that the plot has no score for.
+fn still_due(stage: Stage, sheet: Sheet, plot: Plot) -> Stage {
+  lacking = stage.measurements.filter(measurement => {
+    sheet.standing(Assessment { stage: stage.name, measurement }, plot) is none
+  })
+
+  Stage { ..stage, measurements: Measurements(lacking) }
 }
 
 // What someone in that role is told of the plot at position `at` of the walk.
@@ -130,12 +146,62 @@ pub fn Trial.stop_at(self, at: Size, role: Role, take stage: Stage?) -> Stop {
   }
 }
 
+// What a handheld does: it asks for the next missed plot until there's none. The server never calls
+// this. It's here for its claims, which say that just the plots that lack a score are visited, once
+// each, and that the walk ends.
+pub fn Trial.walk_missed(
+  self,
+  direction: Direction,
+  named: Text?,
+  role: Role,
+  sheet: Sheet,
+  now: Moment,
+) -> List<Plot> {
+  claim if calendar.stage_for(@layout.design.stages, named, now) returns stage {
+    every plot: Plot {
+      result.has(plot) == (@route.plots.has(plot) and lacks_a_score(sheet, stage, plot))
+    }
+  }
+
+  claim result.all_distinct(plot => plot)
+  claim terminates
+
+  var visited = List<Plot>()
+  while @missed(Step { from: visited.last(), direction, stage: named }, role, sheet, now)
+      is :plot(stop) {
+    invariant visited.last() is not some(last) or @route.plots.has(last)
+    invariant visited.all_distinct(plot => plot)
+    invariant every plot in visited { @route.plots.has(plot) }
+    invariant every at, plot in @route.plots {
+      if visited.has(plot) { not @route.is_ahead(at, visited.last(), direction) }
+    }
+
+    invariant if calendar.stage_for(@layout.design.stages, named, now) returns stage {
+      every at, plot in @route.plots {
+        visited.has(plot)
+          == (not @route.is_ahead(at, visited.last(), direction)
+            and lacks_a_score(sheet, stage, plot))
+      }
+    }
+
+    decreases if visited.last() is some(last) and @route.plots.find(last) is some(here) {
+      if direction is :forward { @route.plots.size - 1 - here } else { here }
+    } else {
+      @route.plots.size
+    }
+
+    visited.push(stop.plot)
+  }
+
+  visited
+}
+
 // Returns what the mark is a score for. Any of the stages may be scored, whatever the date.
 pub fn Trial.cell_for(self, mark: Mark) -> Cell fails Refusal {
   claim match @layout.design.stages.first_where(stage => stage.name == mark.stage) {
     none => fails :unknown_stage
     some(_) if not @route.plots.has(mark.plot) => fails :not_planted
-    some(stage) if not stage.measurements.has(mark.measurement) => fails :not_due
+    some(stage) if stage.measurements.all(listed => listed != mark.measurement) => fails :not_due
     some(_) => succeeds
       and result.trial == @id
       and result.plot == mark.plot
@@ -160,9 +226,14 @@ pub spec fn look_alike(a: Trial, b: Trial) -> Bool {
 }
 
 // A scorer can't tell such trials apart, so no label can link a variety's plots.
-pub proof fn scorer_is_blind(a: Trial, b: Trial, step: Step, sheet: Sheet, now: Moment) {
+pub proof fn scorer_is_blind(a: Trial, b: Trial, step: Step, now: Moment) {
   require look_alike(a, b)
 
   claim identical(a.next(step, :scorer, now), b.next(step, :scorer, now))
+}
+
+pub proof fn missed_is_blind(a: Trial, b: Trial, step: Step, sheet: Sheet, now: Moment) {
+  require look_alike(a, b)
+
   claim identical(a.missed(step, :scorer, sheet, now), b.missed(step, :scorer, sheet, now))
 }
