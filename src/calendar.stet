@@ -14,6 +14,11 @@ pub data Assessment { stage: Word, measurement: Word }
 pub fn Assessment.heading(self) -> Text { "{@stage}.{@measurement}" }
 
 pub fn Stage.assessments(self) -> List<Assessment> {
+  claim every assessment: Assessment {
+    result.has(assessment)
+      == (assessment.stage == @name and @measurements.has(assessment.measurement))
+  }
+
   @measurements.map(measurement => Assessment { stage: @name, measurement })
 }
 

@@ -9,11 +9,12 @@ import serving
 import settings
 import tasks
 import server/config
+import server/wal
 import ./access
 import ./design { Design }
 import ./desk { Desk, Front }
 import ./layout
-import ./ledger
+import ./ledger { Ledger }
 import ./office { Office }
 import ./results
 import ./score { Book }
@@ -27,6 +28,9 @@ claim never uses Udp except [net.listen_udp, Udp.receive, Udp.reply]
 claim before Udp.reply(_, _, bytes) {
   any Desk.answer(_, _, _) returned some(line) { bytes == line.bytes }
 }
+
+// Every score that's saved has been judged against the one that stands.
+claim never uses wal.BlockingLog.append except [Ledger.submit]
 
 const max_request_size = 512
 
@@ -156,6 +160,17 @@ fn check_fingerprint(given: Trial, book: Book) {
   }
 }
 
+fn open_ledger(folder: Path, trials: Map<Text, Trial>) -> Ledger {
+  claim if succeeds {
+    every _, given in trials { result.book.rival_of(given.id) is none }
+  }
+
+  kept = ledger.open(folder)
+  for _, given in trials { check_fingerprint(given, kept.book) }
+
+  kept
+}
+
 fn next_datagram(socket: net.Socket) -> tasks.Next<Datagram> {
   var bytes = List<u8>()
   match Udp.receive(socket, edit bytes, max_request_size) {
@@ -192,11 +207,7 @@ fn serve(socket: net.Socket) -> Bool {
 
 fn run_server(address: net.Address, folder: cli.File?, files: [cli.File]) {
   served = Office { keys: access.keys_from_env(), trials: load_trials(files) }
-  kept = if folder is some(named) { ledger.open(named.path()) } else { none }
-  if kept is some(opened) {
-    for _, given in served.trials { check_fingerprint(given, opened.book) }
-  }
-
+  kept = if folder is some(named) { open_ledger(named.path(), served.trials) } else { none }
   _serving = serving.begin()
   socket = net.listen_udp(address.host, address.port)
   Console.line("listening on {address}")
@@ -213,8 +224,11 @@ fn repair_until_told_to_stop() {
   )
 }
 
-fn print_results(folder: cli.File?, files: [cli.File]) {
-  [file] = files else fail config.exit_error(2, "--results takes exactly one trial's file")
+fn print_results(folder: cli.File?, trials: [cli.File]) {
+  claim never uses files except [files.read]
+  claim before results.print(printed, book) { book.rival_of(printed.id) is none }
+
+  [file] = trials else fail config.exit_error(2, "--results takes exactly one trial's file")
   given = lay_out(settings.json_file<Design>(file.path()))
   book = if folder is some(named) { ledger.read(named.path()) } else { Book() }
   check_fingerprint(given, book)

@@ -11,23 +11,61 @@ pub fn print(given: Trial, book: Book) {
   sheet = book.sheet(given.id)
   assessments = columns(given.layout.design.stages, sheet)
   io.with_stdout(add => {
-    add(line(plot_headings + assessments.map(assessment => assessment.heading())))
+    add(line(headings(assessments)))
     for at in 0..given.layout.plantings.size { add(line(cells(given, sheet, at, assessments))) }
   })
 }
 
 // What has scores but is no longer listed comes last.
 fn columns(stages: [Stage], sheet: Sheet) -> List<Assessment> {
-  // A stage may list a measurement twice.
-  var found = Set<Assessment>()
-  for stage in stages.sorted_by(stage => stage.from) { found.extend(stage.assessments()) }
+  claim result.all_distinct(assessment => assessment)
+  claim every assessment: Assessment {
+    is_listed = any stage in stages { stage.assessments().has(assessment) }
+    result.has(assessment) == (is_listed or sheet.scores.has(assessment))
+  }
 
+  in_order = stages.sorted_by(stage => stage.from)
+  prove every stage in stages { in_order.has(stage) }
+
+  var found = listed_in(in_order)
   found.extend(sheet.scores.keys().sorted_by(assessment => assessment.heading()))
   found.keys()
 }
 
+// It's a set because a stage may list a measurement twice.
+fn listed_in(stages: [Stage]) -> Set<Assessment> {
+  claim every assessment: Assessment {
+    result.has(assessment) == any stage in stages { stage.assessments().has(assessment) }
+  }
+
+  var found = Set<Assessment>()
+  for stage in stages { found.extend(stage.assessments()) }
+
+  found
+}
+
+fn headings(assessments: [Assessment]) -> List<Text> {
+  claim result.size == 5 + assessments.size
+  claim every column, assessment in assessments { result[5 + column] == assessment.heading() }
+
+  plot_headings + assessments.map(assessment => assessment.heading())
+}
+
 // The line for the plot at position `at` of the walk.
 fn cells(given: Trial, sheet: Sheet, at: Size, assessments: [Assessment]) -> List<Text> {
+  spec planting = given.layout.plantings[at]
+
+  // Each score is beside the plot that it was given for, and the variety that was sown there.
+  claim result.size == 5 + assessments.size
+  claim result[2] == "{planting.plot.row}" and result[3] == "{planting.plot.column}"
+  claim result[4] == given.layout.design.entries[planting.entry].name
+  claim every column, assessment in assessments {
+    match sheet.standing(assessment, planting.plot) {
+      some(score) => result[5 + column] == score.value
+      none => result[5 + column] == ""
+    }
+  }
+
   stop = given.stop_at(at, :manager, stage: none)
   described: List<Text> = [
     stop.label.written(),

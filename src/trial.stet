@@ -116,10 +116,6 @@ pub fn Trial.missed(self, step: Step, role: Role, sheet: Sheet, now: Moment) -> 
 
 fn next_lacking(walked: Route, step: Step, stage: Stage?, sheet: Sheet) -> Size? {
   due = stage?.assessments() else []
-  prove every plot: Plot {
-    sheet.lacks_any(due, plot) == lacks_a_score(sheet, stage, plot)
-  }
-
   walked.next_where(step.from, step.direction, plot => sheet.lacks_any(due, plot))
 }
 
