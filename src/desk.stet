@@ -40,6 +40,8 @@ pub fn Desk.answer(edit self, datagram: [u8], now: Moment) -> Text? {
 }
 
 fn reply_for(outcome: Outcome) -> Reply {
+  claim (result is :saved) == (outcome is :saved)
+
   match outcome {
     :saved => :saved
     :conflict(standing) => :conflict(standing)

@@ -20,7 +20,7 @@ pub fn Office.respond(self, book: read Book?, datagram: [u8], now: Moment) -> Re
   claim result?.id == protocol.id_of(datagram)
   claim match protocol.parse(datagram) {
     some(Envelope { request: some(request), .. }) => result?.decision == @decide(book, request, now)
-    some(Envelope { request: none, .. }) => result?.decision == refused(:bad_request)
+    some(Envelope { request: none, .. }) => result?.decision is some(:reply(:refused(:bad_request)))
     none => result is none
   }
 
@@ -33,12 +33,21 @@ fn refused(refusal: protocol.Refusal) -> Decision { :reply(:refused(refusal)) }
 
 // A sender's address can be forged, so only a key gets more than a short error.
 fn Office.decide(self, book: read Book?, request: Request, now: Moment) -> Decision {
-  claim if not @allows(request) { result == refused(:denied) }
-  claim if @allows(request) and not @trials.has(request.trial) { result == refused(:unknown_trial) }
-  claim if @allows(request) and @trials.get(request.trial) is some(found) {
+  spec is_entitled = match request.action {
+    :next(_) | :missed(_) => @keys.admits(request.role, request.key)
+    :score(_) => request.role is :scorer and @keys.admits(:scorer, request.key)
+  }
+
+  claim if not is_entitled { result is :reply(:refused(:denied)) }
+  claim if is_entitled and not @trials.has(request.trial) {
+    result is :reply(:refused(:unknown_trial))
+  }
+
+  claim if is_entitled and @trials.get(request.trial) is some(found) {
     match request.action {
       :next(step) => result == :reply(found.next(step, request.role, now))
-      _ if book is none or found.layout.design.sown is none => result == refused(:not_recording)
+      _ if book is none or found.layout.design.sown is none =>
+        result is :reply(:refused(:not_recording))
       :missed(step) => book is some(kept)
         and result == :reply(found.missed(step, request.role, kept.sheet(found.id), now))
       :score(mark) => if found.cell_for(mark) returns cell {

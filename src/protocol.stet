@@ -112,6 +112,8 @@ fn parse_plot(word: [u8]) -> Plot? {
 }
 
 pub fn Reply.line(self, id: u32) -> Text {
+  claim never panics
+
   match self {
     :plot(stop) => "PLOT {id} {stop.fields()}\n"
     :end => "END {id}\n"
