@@ -71,7 +71,10 @@ pub fn Ledger.submit(edit self, record: Record) -> Outcome {
   }
 
   // A score that stands is only ever replaced by its next revision.
-  claim if verdict is not :next { wal.BlockingLog.append never called }
+  claim before wal.BlockingLog.append(_, saved) {
+    verdict is :next and bytes.try_decode<Record>(saved) == record
+  }
+
   claim every cell: Cell {
     @book.standing(cell) == (old @book).standing(cell)
       or (cell == record.cell and verdict is :next and result is :saved)

@@ -32,6 +32,9 @@ claim before Udp.reply(_, _, bytes) {
 // Every score that's saved has been judged against the one that stands.
 claim never uses wal.BlockingLog.append except [Ledger.submit]
 
+// No folder is served from until its fingerprints have been checked.
+claim never uses ledger.open except [open_ledger]
+
 const max_request_size = 512
 
 // Tells handhelds which plot of a crop trial comes next, and records their scores.
