@@ -1,7 +1,8 @@
 # Notes
 
 ## Open questions
-None.
+- **What should become of a note that names a variety,** such as `Resown with spare Cedar seed`? The ticket shows every note to scorers as written, but rule 5 says that they're never told a variety's name. I kept rule 5: the trial is refused, as it is for such a stage, until the note is reworded. The price is that `Shaded by the fir` is refused beside a variety `Fir`. The note could instead be shown to managers alone, but then scorers wouldn't learn what happened to the plot.
+- **Should the server look for notes that link a variety's plots,** such as `Same seed as B1-002`, or `Poor seed lot` on each of them? It doesn't, since it can't tell those from `Rabbits` on two plots that share a variety by chance. README.md asks the manager not to write them.
 
 ## Rules that must always hold
 1. Every variety appears exactly once in each block.
@@ -14,6 +15,8 @@ None.
 8. An acknowledged score stands until its next revision replaces it, through crashes, restarts, and datagrams that are repeated, late or simultaneous.
 9. The results give each score beside the variety that was sown in its plot.
 10. Following MISSED from `start` takes me to exactly the plots that lack a score, once each, in either direction.
+11. A note is only ever shown with the plot that it was written for.
+12. Adding, changing or removing a note never moves a variety, changes the fingerprint or loses a score.
 
 ## Other rules
 The owner has settled these readings of the brief:
@@ -39,6 +42,9 @@ A user may also notice these:
 - A refusal for a variety entered twice gives the first such pair. With `sown`, each later spelling gets one warning, beside the first. A wrong `sown` is refused as any other is, without the fingerprint.
 - Messages put a name in quotes unless it's a plain word, and write `"` as `\x22` and `\` as `\x5c`.
 - A trial is refused if a stage or a measurement names a variety, ignoring case, accents and punctuation, so `vs-mueller` and `daysAfterMuller` both name `Müller`. Varieties that are only numbers are exempt, and a name of one letter counts only if `-` or `_` sets it apart.
+- A note is held to the same rules as a stage's name: it's refused if it names any of its trial's varieties, wherever that grows, and warned of if it has part of one. In a note, any space, punctuation or symbol sets a name apart, so `Dug by a badger` names a variety `A`. In a script with no capitals, such as Chinese, a name counts wherever it appears.
+- In a note, as in a variety's name, marks that change the direction of text count as control characters, and any Unicode space counts as a space.
+- A note for row or column 0, or a negative one, is for a plot that isn't planted.
 - A part's letters are counted as the variety's name has them, so `Bär` is too short for a warning, though `baer` has four. An invisible character neither splits a part nor counts in it.
 - Stages may be listed in any order, but no two may share a name or a start. The last one never ends, so close a season with a stage that has no measurements.
 - The path doesn't turn in a row that has no usable ground.
