@@ -3,8 +3,9 @@ import json { Json }
 import unicode
 import ./calendar { Calendar }
 import ./field { Row }
+import ./note { Note }
 import ./spelling
-import ./word { Word }
+import ./word { Word, is_one_line }
 
 // Anyone who guessed the seed could work out the whole layout.
 pub type Seed = Text where unicode.grapheme_count(it) >= 16, "must have at least 16 characters"
@@ -12,10 +13,6 @@ pub type Seed = Text where unicode.grapheme_count(it) >= 16, "must have at least
 pub type Variety = Text
   where 1 <= it.size <= 100 and is_one_line(it),
     "must be 1 to 100 bytes on one line, with no space at either end"
-
-fn is_one_line(name: Str) -> Bool {
-  name == unicode.trim(name) and not name.chars.any(char => char.is_unsafe_to_print())
-}
 
 pub type Height = short | medium | tall
 
@@ -42,6 +39,7 @@ pub data Design is Json {
   field: List<Row>,
   blocks: BlockCount? = none,  // as many as fit, if it's left out
   stages: Calendar = [],
+  notes: List<Note> = [],
   sown: Text? = none,  // the fingerprint of the layout that's in the ground
 }
 

@@ -147,8 +147,9 @@ fn lay_out(given: Design) -> Trial {
     )
   }
 
+  served = Trial(laid_out) catch problem { fail config.exit_error(2, "{given.name}: {problem}") }
   warning.log_all(given)
-  Trial(laid_out)
+  served
 }
 
 // Scores that were given in another layout would be put beside the wrong varieties.

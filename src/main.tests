@@ -992,3 +992,52 @@ test "a damaged log is exit code 1, for the server and the results" {
     expect run_command(printing).exit_code == 1
   })
 }
+
+const three_notes = `
+  {"row": 4, "column": 3, "text": "Grêle on 3 June; about 20% flattened"},
+  {"row": 1, "column": 1, "text": "Wet corner"},
+  {"row": 1, "column": 2, "text": "Drill blocked, skip the first metre"}
+  `
+
+fn noted(notes: Str = three_notes, trial: Str = sown_example()) -> Text {
+  trial.replace(`"field"`, "\"notes\": [{notes}], \"field\"")
+}
+
+fn note_for(plot: Str, text: Str) -> Text {
+  "\{\"row\": {plot.replace(",", `, "column": `)}, \"text\": \"{text}\"}"
+}
+
+// Returns what the server and --results both say when they refuse the trial.
+fn refusal_by_both(trial: Str) -> Text {
+  message = refusal_of(trial)
+  expect command_on(trial) == scenarios.CommandResult { exit_code: 2, stderr: message }
+  message
+}
+
+test "a trial with notes keeps its fingerprint, and starts with no warning" {
+  expect warnings_of(noted(), four_blocks("8242c079b874316e")) == []
+}
+
+test "the results are the same with notes, with an empty list of them and with none" {
+  with_some_scores(() => {
+    before = run_command(printing)
+    expect before.stdout.lines()[2] == "B1-002,1,1,2,Fir,,NA,"
+    for trial in [noted(), noted(""), sown_example()] {
+      restart_with(trial)
+      expect run_command(printing) == before
+    }
+  })
+}
+
+test "a note's text is refused unless it's one short line with no double quote" {
+  text = each("é".repeat(50) + "x", "", "Wet corner ", `A 6\" gap`, `Wet\ncorner`, `Wet\tcorner`)
+  expect refusal_by_both(noted().replace("Wet corner", text)).contains("must be 1 to 100 bytes")
+}
+
+test "a note is refused, with its plot, if that isn't planted or already has one" {
+  for plot in ["1,5", "2,4", "9,9", "0,0", "-1,2", "1,9223372036854775807", "1,2"] {
+    fault = if plot == "1,2" { "has more than one note" } else { "has a note, but isn't planted" }
+    expect refusal_by_both(noted("{three_notes}, {note_for(plot, "Rabbits")}"))
+      .contains("\"wheat\": the plot {plot} {fault}")
+  }
+}

@@ -3,22 +3,29 @@ import ./access { Role }
 import ./calendar { Assessment, Measurements, Stage }
 import ./field { Plot }
 import ./layout { Layout }
+import ./note { NoteText }
 import ./protocol { Label, Mark, Refusal, Reply, Step, Stop }
 import ./route { Direction, Route }
 import ./score { Cell, Sheet, TrialId }
 import ./word { Word }
 
-pub type Trial { pub readonly layout: Layout, pub readonly route: Route, pub readonly id: TrialId }
+pub type Trial {
+  pub readonly layout: Layout,
+  pub readonly route: Route,
+  pub readonly id: TrialId,
+  notes: Map<Plot, NoteText>,
+}
   claim @id.name == @layout.design.name and @id.fingerprint == @layout.fingerprint()
   // The route is exactly the planted plots.
   claim @route.plots == @layout.plantings.map(planting => planting.plot)
 
-pub fn Trial.new(take layout: Layout) -> Trial {
-  claim result.layout == layout
+pub fn Trial.new(take layout: Layout) -> Trial fails note.Problem {
+  claim if succeeds { result.layout == layout }
 
   route = Route(layout.plantings.map(planting => planting.plot))
   id = TrialId { name: layout.design.name, fingerprint: layout.fingerprint() }
-  Trial { layout, route, id }
+  notes = note.by_plot(layout.design.notes, route)
+  Trial { layout, route, id, notes }
 }
 
 // The caller has to check that the request's key fits its role.
