@@ -86,50 +86,26 @@ pub fn Design.duplicates(self) -> List<Duplicate> {
 }
 
 // Scorers are sent the names of stages and measurements, so returns one that names a variety, if
-// there is one. A variety that's only a number doesn't count, since stages are often numbered.
+// there is one.
 pub fn Design.giveaway(self) -> Word? {
-  names = @entries.flat_map(entry => spelling.unaccented(entry.name))
-  varieties = Set.of(names.filter(name => name.to_u64() is none))
+  varieties = hidden_names(@entries)
   for stage in @stages {
     for word in [stage.name] + stage.measurements {
-      if phrases(word).any(phrase => varieties.has(phrase)) { return word }
+      if spelling.names_any(word, varieties) { return word }
     }
   }
 
   none
 }
 
-// One letter counts only if "-" or "_" sets it apart, or a variety "V" would rule out a stage "V6".
-fn phrases(word: Word) -> List<Text> {
-  runs(word) + runs(hyphenated(word)).filter(phrase => phrase.size > 1)
+// Scorers are sent notes too, so returns one that names a variety, wherever that grows.
+pub fn Design.giveaway_note(self) -> Note? {
+  varieties = hidden_names(@entries)
+  @notes.first_where(note => spelling.names_any(note.text, varieties))
 }
 
-// "NDVIOfBirch2" becomes "NDVI-Of-Birch-2".
-fn hyphenated(word: Word) -> Text {
-  var parted = ""
-  for at, byte in word.bytes {
-    if word.get(at - 1) is some(before) {
-      is_capitalized =
-        byte is 'A'..='Z' and (before is 'a'..='z' or word.get(at + 1) is some('a'..='z'))
-      if is_capitalized or byte.is_digit() != before.is_digit() { parted.push('-') }
-    }
-
-    parted.push_char(Char(byte))
-  }
-
-  parted
-}
-
-// "vs-Birch" has the runs "vs", "vsbirch" and "birch".
-fn runs(word: Str) -> List<Text> {
-  parts = word.replace("_", "-")
-    .split('-')
-    .map(part => spelling.squeezed(part))
-    .filter(part => not part.is_empty())
-  var found = List<Text>()
-  for start in 0..parts.size {
-    for end in start + 1..=parts.size { found.push(parts[start..end].join("")) }
-  }
-
-  found
+// A variety that's only a number doesn't count, since stages and notes often have numbers.
+fn hidden_names(entries: [Entry]) -> Set<Text> {
+  names = entries.flat_map(entry => spelling.unaccented(entry.name))
+  Set.of(names.filter(name => name.to_u64() is none))
 }

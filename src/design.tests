@@ -111,3 +111,64 @@ test "a seed needs 16 characters, however each is encoded" {
   expect Seed.of(character.repeat(15)) is none
   expect Seed.of(character.repeat(16)) is not none
 }
+
+fn is_named_in(variety: Variety, text: note.NoteText) -> Bool {
+  Design {
+    name: "test",
+    seed: "0123456789abcdef",
+    entries: [Entry { name: variety, height: :medium }],
+    field: [],
+    notes: [Note { row: 1, column: 1, text: "Wet corner" }, Note { row: 1, column: 2, text }],
+  }.giveaway_note() is not none
+}
+
+test is_named_in {
+  "Fir", "Resown (FIR)"                      => true
+  "Fir", "Fir’s seed was damp"               => true
+  "Fir", "variety=Fir"                       => true
+  "Fir", "F\u{200b}ir lodged"                => true
+  "Fir", "ﬁr lodged"                         => true
+  "Fir", "Fir² lodged"                       => true
+  "Fir", "Skip the first metre"              => false
+  "Elm 7", "Spare elm7 seed"                 => true
+  "Elm 7", "An elm 70 m away"                => false
+  "Birch Gold", "Mixed with birch\u{a0}gold" => true
+  "Birch Gold", "Birch leaves, some gold"    => false
+  "Müller", "Resown with Mueller"            => true
+  "Mueller", "Resown with Mu\u{308}ller"     => true
+  "Le", "Gre\u{302}le on 3 June"             => false
+  "Безостая 1", "Пересев: БЕЗОСТАЯ-1"        => true
+  "Ника", "Техника сломалась"                => false
+  "Οδός", "ΟΔΟΣ, 3/6"                        => true
+  "济麦22", "补种了济麦22的种子"             => true
+  "济麦22", "补种了小麦22行"                 => false
+  "Alder", "补种了Alder的种子"               => true
+  "Ọ̀yọ́ Gold", "Spare Ọ̀yọ́ Gold seed"          => true
+  "Безо́стая 1", "Пересев: Безо́стая 1"        => true
+  "पूसा गेहूँ", "पूसा गेहूँ का बीज"                  => true
+  "V", "Resown with V"                       => true
+  "V", "Hail at V6"                          => false
+  "20", "About 20% flattened"                => false
+}
+
+test "a name is spotted in a note, written or typed" (name: Name, style: Style) {
+  variety = Variety(name.map(((a, b)) => "{a.written}{b.written}").join(" "))
+  typed = style.join(name.map(((a, b)) => "{a.spelled_out}{b.spelled_out}"))
+  for spelled in [Text(variety), unicode.upper(variety), unicode.nfd(variety), typed] {
+    for (before, after) in [
+      ("", ""),
+      ("Grêle on ", "’s edge"),
+      ("«", "»"),
+      ("2", "3"),
+      ("补", "种"),
+    ] {
+      expect is_named_in(variety, "{before}{spelled}{after}")
+    }
+  }
+}
+
+test "a note can't be just a variety's name, if that has a letter" (variety: Variety) {
+  if note.NoteText.of(variety) is some(text) and variety.bytes.any(byte => byte.is_letter()) {
+    expect is_named_in(variety, text)
+  }
+}

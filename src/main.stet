@@ -136,6 +136,13 @@ fn lay_out(given: Design) -> Trial {
     fail config.exit_error(2, "{given.name}: scorers would be sent {word}, which names a variety")
   }
 
+  if given.giveaway_note() is some(note) {
+    fail config.exit_error(
+      2,
+      "{given.name}: scorers would be sent {note.text}, which names a variety: reword the note for {note.place()}",
+    )
+  }
+
   laid_out = layout.derive(given) catch problem {
     fail config.exit_error(2, "{given.name}: {problem}")
   }

@@ -1041,3 +1041,9 @@ test "a note is refused, with its plot, if that isn't planted or already has one
       .contains("\"wheat\": the plot {plot} {fault}")
   }
 }
+
+test "a note that names a variety is refused, wherever that grows and whether or not it's sown" {
+  text = each("Resown with spare Cedar seed", "Lodged onto elm-7")
+  trial = noted(trial: each(sown_example(), Text(example))).replace("Wet corner", text)
+  expect has_all(refusal_by_both(trial), ["wheat", text, "names a variety", "1,1"])
+}

@@ -37,17 +37,61 @@ fn is_separator(char: Char) -> Bool {
 }
 
 // A word can't have accents, so "Müller" would be typed as "muller" or "mueller".
-pub fn unaccented(name: Str) -> List<Text> {
-  var spelled_out = unicode.nfc(unicode.lower(name))
+pub fn unaccented(name: Str) -> List<Text> { folded_parts(name).map(folded => folded.join("")) }
+
+// The parts of each way to type a text. "Blé d’Or" has "ble", "d" and "or".
+fn folded_parts(text: Str) -> List<List<Text>> {
+  var spelled_out = unicode.nfc(unicode.lower(text))
   for (letter, typed) in [("ä", "ae"), ("ö", "oe"), ("ü", "ue"), ("ø", "oe"), ("å", "aa")] {
     spelled_out = spelled_out.replace(letter, typed)
   }
 
-  [squeezed(name), squeezed(spelled_out)]
+  [parts(text_search.fold(text)), parts(text_search.fold(spelled_out))]
 }
 
-// "Blé d’Or" becomes "bledor".
-pub fn squeezed(name: Str) -> Text { parts(text_search.fold(name)).join("") }
+// Says whether one of the unaccented names is set apart in the text. One letter has to be a whole
+// part, or a variety "V" would rule out a stage "V6".
+pub fn names_any(text: Str, names: Set<Text>) -> Bool {
+  folded_parts(text).any(whole => whole.any(part => names.has(part)))
+    or folded_parts(hyphenated(text)).any(pieces => has_run_in(pieces, names))
+}
+
+// "NDVIOfBirch2" becomes "NDVI-Of-Birch-2". Scripts with no capitals often have no spaces either,
+// so each of their letters is set apart.
+fn hyphenated(text: Str) -> Text {
+  chars = unicode.nfc(text).char_list()
+  var parted = ""
+  for at, char in chars {
+    if chars.get(at - 1) is some(before) and not runs_on(before, char, chars.get(at + 1)) {
+      parted.push('-')
+    }
+
+    parted.push_char(char)
+  }
+
+  parted
+}
+
+// Says whether `char` carries on the word or the number that `before` is in.
+fn runs_on(before: Char, char: Char, after: Char?) -> Bool {
+  if unicode.is_digit(char) { return unicode.is_digit(before) }
+  if unicode.is_lower(char) { return unicode.is_lower(before) or unicode.is_upper(before) }
+  is_capitalized = after is some(next) and unicode.is_lower(next)
+  unicode.is_upper(char) and unicode.is_upper(before) and not is_capitalized
+}
+
+// The pieces "vs" and "birch" have the runs "vs", "vsbirch" and "birch". One letter isn't a run.
+fn has_run_in(pieces: [Text], names: Set<Text>) -> Bool {
+  for start in 0..pieces.size {
+    var run = ""
+    for piece in pieces[start..] {
+      run.add(piece)
+      if run.size > 1 and names.has(run) { return true }
+    }
+  }
+
+  false
+}
 
 // The parts of a name that could give it away, as they'd be typed in a word. "KWS Müller" has
 // "muller" and "mueller".
