@@ -1047,3 +1047,75 @@ test "a note that names a variety is refused, wherever that grows and whether or
   trial = noted(trial: each(sown_example(), Text(example))).replace("Wet corner", text)
   expect has_all(refusal_by_both(trial), ["wheat", text, "names a variety", "1,1"])
 }
+
+// The scores are given before the trial has any notes.
+fn with_notes(scene: fn()) {
+  with_some_scores(() => {
+    restart_with(noted())
+    scene()
+  })
+}
+
+const wet = `note="Wet corner"`
+const drill = `note="Drill blocked, skip the first metre"`
+
+test "a plot's note comes after what's due, and before a manager's variety" {
+  with_notes(() => {
+    expect ask("NEXT 1 wheat start forward {scorer} heading")
+      == "PLOT 1 plot=1,1 label=B1-001 stage=heading due=height,rust {wet}\n"
+    second = "PLOT 2 plot=1,2 label=B1-002 stage=heading due=height,rust {drill}"
+    expect ask("NEXT 2 wheat 1,1 forward {scorer} heading") == "{second}\n"
+    expect ask("NEXT 2 wheat 1,1 forward {manager} heading") == "{second} variety=Fir\n"
+    expect ask("NEXT 3 wheat 1,2 forward {scorer} heading")
+      == "PLOT 3 plot=1,3 label=B1-003 stage=heading due=height,rust\n"
+  })
+}
+
+test "a note is shown going backward, with nothing due, and before the first stage" {
+  with_notes(() => {
+    expect ask("NEXT 4 wheat start backward {scorer} harvested")
+      == "PLOT 4 plot=4,3 label=B4-024 stage=harvested due= note=\"Grêle on 3 June; about 20% flattened\"\n"
+    expect ask("NEXT 5 wheat 3,5 backward {scorer} harvested")
+      == "PLOT 5 plot=3,4 label=B3-015 stage=harvested due=\n"
+
+    for trial in [noted(), noted().cut_text(",\n  \"stages\"").0 + "}"] {
+      restart_with(trial)
+      expect ask("NEXT 6 wheat start forward {scorer}")
+        == "PLOT 6 plot=1,1 label=B1-001 stage= due= {wet}\n"
+    }
+  })
+}
+
+test "MISSED shows a note, but neither stops nor passes over a plot for one" {
+  with_notes(() => {
+    expect ask("MISSED 7 wheat start forward {scorer} heading")
+      == "PLOT 7 plot=1,2 label=B1-002 stage=heading due=rust {drill}\n"
+    expect ask("MISSED 7 wheat 1,3 backward {manager} heading")
+      == "PLOT 7 plot=1,2 label=B1-002 stage=heading due=rust {drill} variety=Fir\n"
+    expect ask("SCORE 8 wheat 1,2 {scorer} heading rust 1 2") == "SAVED 8\n"
+    expect ask("MISSED 9 wheat start forward {scorer} heading")
+      == "PLOT 9 plot=1,3 label=B1-003 stage=heading due=height,rust\n"
+  })
+}
+
+test "a note that's moved is shown at its new plot alone, and moves no variety or score" {
+  with_notes(() => {
+    before = result_lines()
+    since = checkpoint()
+    restart_with(noted().replace(`"column": 1,`, `"column": 3,`))
+    expect since.output().starts_with("trial wheat: {four_blocks("8242c079b874316e")}\n")
+    expect ask("NEXT 10 wheat start forward {manager} heading")
+      == "PLOT 10 plot=1,1 label=B1-001 stage=heading due=height,rust variety=Cedar\n"
+    expect ask("NEXT 11 wheat 1,2 forward {manager} heading")
+      == "PLOT 11 plot=1,3 label=B1-003 stage=heading due=height,rust {wet} variety=Elm 7\n"
+    expect result_lines() == before
+  })
+}
+
+test "a note's text is sent whole, as it was written" {
+  text = each("é".repeat(50), "Gre\u{302}le", `N\S  edge, due=6”`)
+  with_scores(trial: noted().replace(`"Wet corner"`, json.encode(text)), () => {
+    expect ask("NEXT 1 wheat start forward {scorer}")
+      == "PLOT 1 plot=1,1 label=B1-001 stage= due= note=\"{text}\"\n"
+  })
+}

@@ -5,6 +5,7 @@ import ./access { Role }
 import ./calendar { Stage }
 import ./design { Variety }
 import ./field { Plot }
+import ./note { NoteText }
 import ./route { Direction }
 import ./score { Revision, Score, Value }
 
@@ -33,7 +34,7 @@ pub data Label { block: Int, number: Int }
 
 pub fn Label.written(self) -> Text { "B{@block}-{@number.zero_pad(3)}" }
 
-pub data Stop { plot: Plot, label: Label, stage: Stage?, variety: Variety? }
+pub data Stop { plot: Plot, label: Label, stage: Stage?, note: NoteText?, variety: Variety? }
 
 pub type Reply = plot(Stop) | end | saved | conflict(standing: Score?) | refused(Refusal)
 
@@ -131,6 +132,7 @@ fn Stop.fields(self) -> Text {
     none => "stage= due="
   }
 
-  blind = "plot={@plot.row},{@plot.column} label={@label.written()} {task}"
+  remark = if @note is some(text) { " note=\"{text}\"" } else { "" }
+  blind = "plot={@plot.row},{@plot.column} label={@label.written()} {task}{remark}"
   if @variety is some(name) { "{blind} variety={name}" } else { blind }
 }

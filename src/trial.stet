@@ -142,6 +142,7 @@ pub fn Trial.stop_at(self, at: Size, role: Role, take stage: Stage?) -> Stop {
     plot: planting.plot,
     label: Label { block: planting.block + 1, number: at + 1 },
     stage,
+    note: @notes.get(planting.plot),
     variety: match role {
       :scorer => none
       :manager => @layout.design.entries[planting.entry].name
@@ -220,11 +221,12 @@ pub fn Trial.cell_for(self, mark: Mark) -> Cell fails Refusal {
   Cell { trial: @id, assessment: Assessment { stage: stage.name, measurement }, plot: mark.plot }
 }
 
-// Says that two trials have the same plots, blocks and calendar. Their seeds, their varieties and
-// where each one grows may all differ.
+// Says that two trials have the same plots, blocks, calendar and notes. Their seeds, their
+// varieties and where each one grows may all differ.
 pub spec fn look_alike(a: Trial, b: Trial) -> Bool {
   a.route.plots == b.route.plots
     and identical(a.layout.design.stages, b.layout.design.stages)
+    and a.layout.design.notes == b.layout.design.notes
     and every at, planting in a.layout.plantings { planting.block == b.layout.plantings[at].block }
 }
 
