@@ -1119,3 +1119,13 @@ test "a note's text is sent whole, as it was written" {
       == "PLOT 1 plot=1,1 label=B1-001 stage= due= note=\"{text}\"\n"
   })
 }
+
+test "a note with part of a variety's name is still sent to scorers, with a warning" {
+  trial = noted().replace("Wet corner", "Birch leaves")
+  lines = warnings_of(trial, four_blocks("8242c079b874316e"), () => {
+    expect ask("NEXT 1 wheat start forward {scorer}")
+      == "PLOT 1 plot=1,1 label=B1-001 stage= due= note=\"Birch leaves\"\n"
+  })
+
+  expect lines is [line] and has_all(line, ["wheat", "note for 1,1", "Birch Gold"])
+}

@@ -2,7 +2,6 @@
 // fingerprint use none of this, but the name as it was entered.
 import text_search
 import unicode
-import ./word { Word }
 
 // A shorter part of a name, such as "Red", is too often in a word by chance.
 const min_part_size = 4
@@ -104,11 +103,16 @@ fn letter_count(part: Str) -> Size {
   unicode.nfkc(part).char_list().count(char => unicode.is_letter(char) or unicode.is_digit(char))
 }
 
-// Each stretch of a word that could be a telling part. "vsElm" has "vsel", "vselm" and "selm".
-pub fn fragments(word: Word) -> List<Text> {
+// Each stretch of a text that could be a telling part. "vsElm" has "vsel", "vselm" and "selm".
+pub fn fragments(text: Str) -> List<Text> {
   var found = List<Text>()
-  for start in 0..word.size {
-    for end in start + min_part_size..=word.size { found.push(word[start..end].lower_ascii()) }
+  for part in Set.of(folded_parts(text).join([])) {
+    for start in 0..part.size {
+      for end in start + min_part_size..=part.size {
+        // There's no slice that cuts a character in two.
+        if part.slice(start, end) is some(fragment) { found.push(fragment) }
+      }
+    }
   }
 
   found

@@ -1,13 +1,16 @@
 // What the office should hear about a trial that's served all the same.
 import ./calendar { Stage }
 import ./design { Design, Duplicate, Entry, Height, Variety }
+import ./note { Note }
 import ./spelling
 import ./word { Word }
 
 // The name of a stage or a measurement, and a variety that it has a part of.
 data Hint { word: Word, variety: Variety }
 
-type Warning = entered_twice(Duplicate) | hinted(Hint) | alone(Entry)
+data NoteHint { note: Note, variety: Variety }
+
+type Warning = entered_twice(Duplicate) | hinted(Hint) | noted(NoteHint) | alone(Entry)
 
 pub fn log_all(given: Design) uses Log {
   // Each warning is logged once, and nothing else is.
@@ -32,12 +35,17 @@ fn warnings_for(given: Design) -> List<Warning> {
     result.count_of(:hinted(hint)) == hints(given.stages, given.entries).count_of(hint)
   }
 
+  claim every hint: NoteHint {
+    result.count_of(:noted(hint)) == note_hints(given.notes, given.entries).count_of(hint)
+  }
+
   claim every entry: Entry {
     result.count_of(:alone(entry)) == loners(given.entries).count_of(entry)
   }
 
   given.duplicates().map(duplicate => Warning.entered_twice(duplicate))
     + hints(given.stages, given.entries).map(hint => Warning.hinted(hint))
+    + note_hints(given.notes, given.entries).map(hint => Warning.noted(hint))
     + loners(given.entries).map(entry => Warning.alone(entry))
 }
 
@@ -60,8 +68,8 @@ spec fn is_sent(word: Word, stages: [Stage]) -> Bool {
   any stage in stages { stage.name == word or stage.measurements.has(word) }
 }
 
-spec fn has_part_of(word: Word, variety: Variety) -> Bool {
-  any fragment in spelling.fragments(word) { spelling.telling_parts(variety).has(fragment) }
+spec fn has_part_of(text: Str, variety: Variety) -> Bool {
+  any fragment in spelling.fragments(text) { spelling.telling_parts(variety).has(fragment) }
 }
 
 spec fn has_cause(hint: Hint, entries: [Entry]) -> Bool {
@@ -98,6 +106,31 @@ fn hints(stages: [Stage], entries: [Entry]) -> List<Hint> {
   found
 }
 
+fn note_hints(notes: [Note], entries: [Entry]) -> List<NoteHint> {
+  claim every hint in result {
+    notes.has(hint.note)
+      and has_part_of(hint.note.text, hint.variety)
+      and any entry in entries { entry.name == hint.variety }
+  }
+
+  claim every note in notes {
+    every entry in entries {
+      if has_part_of(note.text, entry.name) {
+        any hint in result { hint.note == note }
+      }
+    }
+  }
+
+  if notes.is_empty() { return [] }
+  varieties = varieties_by_part(entries)
+  var found = List<NoteHint>()
+  for note in notes {
+    if variety_in(note.text, varieties) is some(variety) { found.push(NoteHint { note, variety }) }
+  }
+
+  found
+}
+
 fn words_sent(stages: [Stage]) -> List<Word> {
   claim result.all_distinct(word => word)
   claim every word: Word { result.has(word) == is_sent(word, stages) }
@@ -128,13 +161,13 @@ fn varieties_by_part(entries: [Entry]) -> Map<Text, Variety> {
   varieties
 }
 
-fn variety_in(word: Word, varieties: Map<Text, Variety>) -> Variety? {
+fn variety_in(text: Str, varieties: Map<Text, Variety>) -> Variety? {
   claim match result {
-    some(variety) => any fragment in spelling.fragments(word) { varieties.get(fragment) == variety }
-    none => every fragment in spelling.fragments(word) { not varieties.has(fragment) }
+    some(variety) => any fragment in spelling.fragments(text) { varieties.get(fragment) == variety }
+    none => every fragment in spelling.fragments(text) { not varieties.has(fragment) }
   }
 
-  for fragment in spelling.fragments(word) {
+  for fragment in spelling.fragments(text) {
     if varieties.get(fragment) is some(variety) { return variety }
   }
 
@@ -147,6 +180,7 @@ fn Warning.message(self, trial: Word) -> LogLine {
       "warning: {trial}: {duplicate}, so it was sown more than once in each block"
     :hinted(Hint { word, variety }) =>
       "warning: {trial}: scorers are sent {word}, which has part of the name {variety}"
+    :noted(NoteHint { note, variety }) => "warning: {trial}: scorers are sent the note for {note.place()}, which has part of the name {variety}"
     :alone(Entry { name, height }) =>
       "warning: {trial}: {name} is the only {height.name} variety, so scorers can recognize it"
   }

@@ -3,8 +3,8 @@ import ./design { Entries }
 
 with Log = FakeLog {}
 
-// Returns what's logged of a trial with these entries and stages.
-fn logged(entries: List<Entry>, stages: List<Stage> = []) -> List<Text> {
+// Returns what's logged of a trial with these entries, stages and notes.
+fn logged(entries: List<Entry>, stages: List<Stage> = [], notes: List<Note> = []) -> List<Text> {
   before = Log.lines.size
   log_all(Design {
     name: "oats",
@@ -12,6 +12,7 @@ fn logged(entries: List<Entry>, stages: List<Stage> = []) -> List<Text> {
     entries: Entries(entries),
     field: [],
     stages,
+    notes,
   })
 
   Log.lines[before..]
@@ -114,4 +115,19 @@ test "a variety is warned of just if it's the only one of its height" {
   }
 
   if not entries.is_empty() { expect logged(entries) == due }
+}
+
+fn warnings_of_note(variety: Text, text: note.NoteText) -> Size {
+  logged(medium([variety, "Fir"]), notes: [Note { row: 1, column: 2, text }]).size
+}
+
+test warnings_of_note {
+  "KWS Zyatt", "Spare ZYATT seed, more Zyatt to come" => 1
+  "KWS Zyatt", "Spare Zy\u{ad}att seed"               => 1
+  "KWS Zyatt", "The first KWS drill"                  => 0
+  "Cedar", "Shaded by cedars"                         => 1
+  "KWS Mueller", "Grêle, like Müller’s"               => 1
+  "Безостая 1", "Пересев: БЕЗОСТАЯ"                   => 1
+  "4711", "Resown with 4711"                          => 1
+  "20", "About 20% flattened"                         => 0
 }
