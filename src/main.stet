@@ -80,6 +80,7 @@ fn load_trials(files: [cli.File]) -> Map<Text, Trial> {
       given = served.layout.design
       given.name == name
         and given.giveaway() is none
+        and given.giveaway_note() is none
         and (given.sown is not none or lists_each_variety_once(given))
         and (given.sown is none or given.sown == served.layout.fingerprint())
     }
@@ -128,6 +129,7 @@ fn check_seeds(given: Design, earlier: Design) {
 
 fn lay_out(given: Design) -> Trial {
   claim if succeeds { result.layout.design == given and given.giveaway() is none }
+  claim if succeeds { given.giveaway_note() is none }
   claim if succeeds and given.sown is some(sown) { result.layout.fingerprint() == sown }
   claim if succeeds and given.sown is none { lists_each_variety_once(given) }
   claim if succeeds { warning.log_all(given) returned _ }

@@ -28,7 +28,30 @@ pub Problem is Shown {
   }
 }
 
+spec fn Note.is_for(self, plot: Plot) -> Bool { @row == plot.row and @column == plot.column }
+
+// Says that `shown` is the text that was written for the plot, or none if it has no note.
+pub spec fn is_written_for(shown: NoteText?, plot: Plot, notes: [Note]) -> Bool {
+  (shown is none or any note in notes { note.is_for(plot) }) and every note in notes {
+    if note.is_for(plot) { shown == note.text }
+  }
+}
+
+// Says that each note is for a planted plot, and that no two are for the same one.
+pub spec fn all_fit(notes: [Note], planted: [Plot]) -> Bool {
+  every later, note in notes {
+    (any plot in planted { note.is_for(plot) }) and every earlier in 0..later {
+      notes[earlier].row != note.row or notes[earlier].column != note.column
+    }
+  }
+}
+
 pub fn by_plot(notes: [Note], planted: Route) -> Map<Plot, NoteText> fails Problem {
+  claim succeeds == all_fit(notes, planted.plots)
+  claim if succeeds {
+    every plot: Plot { is_written_for(result.get(plot), plot, notes) }
+  }
+
   var texts = Map<Plot, NoteText>()
   for note in notes {
     plot = note.plot() else fail :not_planted(note)

@@ -18,8 +18,13 @@ pub type Trial {
   claim @id.name == @layout.design.name and @id.fingerprint == @layout.fingerprint()
   // The route is exactly the planted plots.
   claim @route.plots == @layout.plantings.map(planting => planting.plot)
+  claim every plot in @route.plots {
+    note.is_written_for(@notes.get(plot), plot, @layout.design.notes)
+  }
 
 pub fn Trial.new(take layout: Layout) -> Trial fails note.Problem {
+  claim succeeds
+    == note.all_fit(layout.design.notes, layout.plantings.map(planting => planting.plot))
   claim if succeeds { result.layout == layout }
 
   route = Route(layout.plantings.map(planting => planting.plot))
@@ -48,6 +53,11 @@ pub fn Trial.next(self, step: Step, role: Role, now: Moment) -> Reply {
       and stop.plot == @route.plots[at]
       and stop.label.number == at + 1
       and stop.stage == calendar.stage_for(@layout.design.stages, step.stage, now)
+  }
+
+  // A plot comes with its own note, and with no other.
+  claim if result is :plot(stop) {
+    note.is_written_for(stop.note, stop.plot, @layout.design.notes)
   }
 
   // A label names the block that its plot is in.
@@ -100,6 +110,10 @@ pub fn Trial.missed(self, step: Step, role: Role, sheet: Sheet, now: Moment) -> 
       and any at in 0..@route.plots.size {
         @route.is_ahead(at, step.from, step.direction) and stop == @stop_at(at, role, stop.stage)
       }
+  }
+
+  claim if result is :plot(stop) {
+    note.is_written_for(stop.note, stop.plot, @layout.design.notes)
   }
 
   // No plot that lacks a score is passed over.
