@@ -63,3 +63,49 @@ proof fn spaced_alike(a: [Planting], a_entries: [Entry], b: [Planting], b_entrie
   require grow_alike(a, a_entries, b, b_entries)
   claim is_spaced(a, a_entries) == is_spaced(b, b_entries)
 }
+
+// Whatever is done to a trial's notes, it has the same layout and the same fingerprint.
+pub proof fn notes_move_nothing(a: Design, b: Design) {
+  require differ_only_in_notes(a, b)
+
+  claim if derive(a) returns one and derive(b) returns other {
+    one.plantings == other.plantings and one.fingerprint() == other.fingerprint()
+  }
+
+  if derive(a) returns one and derive(b) returns other {
+    searched_alike(a, b)
+    listed_alike(one, other, one.plantings.size)
+  }
+}
+
+spec fn differ_only_in_notes(a: Design, b: Design) -> Bool {
+  identical(b, Design { ..a, notes: b.notes })
+}
+
+proof fn searched_alike(a: Design, b: Design) {
+  require differ_only_in_notes(a, b)
+  claim if search(a) returns one and search(b) returns other { one.plantings == other.plantings }
+
+  if search(a) returns _ and search(b) returns _ {
+    tried_alike(a, b, min(search.given(a).passes(), search.given(b).passes()))
+  }
+}
+
+proof fn tried_alike(a: Design, b: Design, tries: Int) {
+  require differ_only_in_notes(a, b), tries >= 0
+  require search.given(a).reaches(tries), search.given(b).reaches(tries)
+  claim search.given(a).after(tries).gaps == search.given(b).after(tries).gaps
+
+  if tries > 0 { tried_alike(a, b, tries - 1) }
+}
+
+proof fn listed_alike(a: Layout, b: Layout, count: Size) {
+  require a.plantings == b.plantings, a.design.entries == b.design.entries
+  claim if Layout.fingerprint.given(a).reaches(count)
+      and Layout.fingerprint.given(b).reaches(count) {
+    Layout.fingerprint.given(a).after(count).listing
+      == Layout.fingerprint.given(b).after(count).listing
+  }
+
+  if count > 0 { listed_alike(a, b, count - 1) }
+}
