@@ -1,7 +1,7 @@
 # Notes
 
 ## Open questions
-- **What should become of a note that names a variety,** such as `Resown with spare Cedar seed`? The ticket shows every note to scorers as written, but rule 5 says that they're never told a variety's name. I kept rule 5: the trial is refused, as it is for such a stage, until the note is reworded. The price is that `Shaded by the fir` is refused beside a variety `Fir`. The note could instead be shown to managers alone, but then scorers wouldn't learn what happened to the plot.
+- **What should become of a note that names a variety,** such as `Resown with spare Cedar seed`? The ticket shows every note to scorers as written, but rule 5 says that they're never told a variety's name. I kept rule 5: the trial is refused, as it is for such a stage, until the note is reworded. The price is that `Shaded by the fir` is refused beside a variety `Fir`. The note could instead be shown to managers alone, but then scorers wouldn't learn what happened to the plot. As for stages, a variety that's only a number is exempt, or entries numbered 1 to 40 would rule out `3 June`.
 - **Should the server look for notes that link a variety's plots,** such as `Same seed as B1-002`, or `Poor seed lot` on each of them? It doesn't, since it can't tell those from `Rabbits` on two plots that share a variety by chance. README.md asks the manager not to write them.
 
 ## Rules that must always hold
