@@ -51,3 +51,51 @@ These look deliberate, or are gaps that README.md or NOTES.md names. Each was tr
 - Empty and overlong datagrams, and the edges of ids, plots, revisions and values. Trial files that were cut short, doubled or misspelled.
 - Eight scorers racing for each of 39 revisions, restarts after SIGKILL, a second server on the folder or on a link to it, and writes that fail and then work again.
 - The folder removed, moved or overwritten while in use, and each log file removed, emptied or replaced by a link.
+
+## 2027-01-08, a second review, of b5fa741
+The code is the same, so the two bugs above still stand. Here are two more, both seen on the built program. Neither loses a score.
+
+### 1. A Turkish variety that's entered again in capitals is sown twice in every block
+**Input.** In the wheat example, rename `Cedar` to `Kızıltan 91`, and `Damson` to `KIZILTAN 91`, which is the same name in capitals. Start the server.
+
+**Right answer.** Exit code 2, as for `Cedar` and `CEDAR`. README.md says that two names are one variety if they're alike once case is ignored, and rule 7 says that no such trial starts unwarned. The program does take the two for one name elsewhere: beside a variety `Kızıltan`, it refuses the note `Resown with KIZILTAN`.
+
+**What it did.** It started, with the fingerprint 75dac307ecd6b16f and nothing on standard error. It's just as silent with that as `sown`. The sowing plan has both in each block:
+
+    B1-002,1,1,2,Kızıltan 91,,,
+    B1-004,1,1,5,KIZILTAN 91,,,
+
+`Selimiye` and `SELİMİYE` get through too.
+
+### 2. The refusal for a plainly repeated variety doesn't say which it is
+**Input.** In the wheat example, rename `Damson` to `Cedar`, or to `CEDAR`. Start the server, or run `--results`.
+
+**Right answer.** Exit code 2, with the two names. NOTES.md says: "A refusal for a variety entered twice gives the first such pair." `Ce-dar` does get that.
+
+**What it did.** It exited with 2, but named neither. The entries are on lines 8 and 9, and line 12 is the `]` that ends the list, so a long list has to be searched by hand:
+
+    error: "wheat2.json":12: names a variety twice
+
+### More on the first review's bug 1
+A log of the right length can lose scores as silently as one that's cut short. In a new folder `d`, save revisions 1 to 300 of `heading rust` for 1,1, each with its revision as its value. Stop the server, and zero the last page that has scores:
+
+    dd if=/dev/zero of=d/scores.0 bs=4096 seek=6 count=1 conv=notrunc
+
+`--results` then gives 261 for 300, with exit code 0 and no warning. The server starts, and says only that it's removing 62 bytes, though 39 scores are gone. Zeroing any earlier page gets exit code 1 from `--results`.
+
+### For the owner to decide
+These look deliberate, or are gaps that README.md or NOTES.md names. Each was tried, and could hurt.
+- **Last season's scores pass for this season's** if the file is reused on the same folder with only its dates changed. The fingerprint is the same, so nothing is said. MISSED passes over the plots that were scored last year, and the results give last year's values.
+- **Two sites can be sown with one seed before anything objects.** `--results` sees one trial, so a copied file gives the same sowing plan with no warning. The server says so only when it's given both, perhaps after sowing.
+- **The sowing plan comes with no fingerprint, and no word that `sown` isn't set.** Changing `Birch Gold` to `Birch gold` after printing it changed 21 of its 24 plots' lines. A `sown` that's set after such an edit pins a layout that isn't in the ground.
+- **A field with one row for each block is often refused, though it has a layout.** With 20 tall, 1 medium and 20 short in 6 rows of 41, 7 seeds of 10 were refused as crowded. With 40, 1 and 40 in 4 rows of 81, all 10 were.
+- **With few medium varieties, heights run in stripes across the blocks.** With 18 tall, 4 medium and 18 short in 4 rows of 40, all three seeds that I tried gave each block nearly the same heights in the same columns. A soil trend along the rows would then favor one height in every block.
+
+### What else was tried, and held
+- 649 runs of `--results` beside 195,000 scores and 60 restarts, by SIGKILL, SIGTERM and SIGINT. Each had the latest score that was acknowledged before it began.
+- A sync that takes 35 s, syncs that fail and then work, and a failed write that can't be taken back. A bit flipped in each byte of a log of three scores.
+- The log touched, copied and hard-linked while in use, other files in its folder, and odd paths for the folder. A trial read through a pipe or a link, and results sent to a full disk.
+- A stage that begins while the server runs, odd dates and offsets, a byte-order mark, and huge numbers for `blocks` and for a note's plot.
+- 300,000 datagrams from strangers, two requests in one datagram, each role with the other's key, and a second server on the port.
+- 3,000 seeds, in which the order of two tall varieties in one block showed no link to their order in another.
+- Thirteen fields of 20,000 plots, of which the slowest took 44 s, and 20,000 notes of 100 bytes, which took up to 7 s. A server with 2,000 small trials starts, at about 0.1 s for each.
