@@ -1,8 +1,7 @@
 # Notes
 
 ## Open questions
-- **What should become of a note that names a variety,** such as `Resown with spare Cedar seed`? The ticket shows every note to scorers as written, but rule 5 says that they're never told a variety's name. I kept rule 5: the trial is refused, as it is for such a stage, until the note is reworded. The price is that `Shaded by the fir` is refused beside a variety `Fir`. The note could instead be shown to managers alone, but then scorers wouldn't learn what happened to the plot. As for stages, a variety that's only a number is exempt, or entries numbered 1 to 40 would rule out `3 June`.
-- **Should the server look for notes that link a variety's plots,** such as `Same seed as B1-002`, or `Poor seed lot` on each of them? It doesn't, since it can't tell those from `Rabbits` on two plots that share a variety by chance. README.md asks the manager not to write them.
+There are none.
 
 ## Rules that must always hold
 1. Every variety appears exactly once in each block.
@@ -30,6 +29,8 @@ The owner has settled these readings of the brief:
 - A seed of under 16 characters is refused, sown or not.
 - A variety that's alone in its height is served with a warning, and gets no decoy gaps.
 - A stage or a measurement whose name has part of a variety's name in it is served with a warning. README.md says what counts as a part.
+- A trial is refused if a note names a variety, until the note is reworded, even if that's by chance. A variety that's only a number is exempt, or entries numbered 1 to 40 would rule out `3 June`.
+- The server doesn't look for notes that link a variety's plots, such as `Same seed as B1-002`.
 - A warning is one line on standard error, written before the server listens, and names its trial. It changes no reply, standard output or exit code.
 
 A user may also notice these:
