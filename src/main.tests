@@ -985,11 +985,55 @@ test "a damaged log is exit code 1, for the server and the results" {
   with_some_scores(() => {
     send_sigterm()
     for file in ["scores/scores.0", "scores/scores.1"] {
-      write_file(file, (read_file_bytes(file) else panic("it's there")).replace("92.50", "92.60"))
+      write_file(file, bytes_of(file).replace("92.50", "92.60"))
     }
 
     expect run_command("{recording} trial.json").exit_code == 1
     expect run_command(printing).exit_code == 1
+  })
+}
+
+fn score_three_and_stop() {
+  expect ask("SCORE 1 wheat 1,1 {scorer} heading rust 1 9") == "SAVED 1\n"
+  expect ask("SCORE 2 wheat 1,1 {scorer} heading rust 2 3") == "SAVED 2\n"
+  expect ask("SCORE 3 wheat 1,2 {scorer} heading rust 1 5") == "SAVED 3\n"
+  send_sigterm()
+}
+
+fn bytes_of(file: Str) -> List<u8> { read_file_bytes(file) else panic("it's there") }
+
+fn expect_damaged() {
+  for _ in 0..2 {
+    printed = run_command(printing)
+    expect printed.exit_code == 1 and printed.stdout == "" and printed.stderr.contains("damaged")
+    served = run_command("{recording} trial.json")
+    expect served.exit_code == 1 and served.stderr.contains("damaged")
+  }
+}
+
+test "a log that's cut short after a clean stop is damaged, every time" {
+  with_scores(() => {
+    score_three_and_stop()
+    whole = run_command(printing)
+    expect whole.exit_code == 0 and whole.stderr == ""
+    expect whole.stdout.lines()[1..3] == ["B1-001,1,1,1,Cedar,,,3", "B1-002,1,1,2,Fir,,,5"]
+
+    write_file("scores/scores.0", bytes_of("scores/scores.0")[..each(150, 104, 20)])
+    expect_damaged()
+  })
+}
+
+test "a log whose last page of scores is zeroed after a clean stop is damaged" {
+  with_scores(() => {
+    for revision in 1..=300 { expect ask(rust_score("1,1", revision)) == "SAVED 1\n" }
+
+    send_sigterm()
+    var log = bytes_of("scores/scores.0")
+    expect log.find_last('\n') is some(end) and end / 4096 == 6
+    for at in 6 * 4096..7 * 4096 { log[at] = 0 }
+
+    write_file("scores/scores.0", log)
+    expect_damaged()
   })
 }
 
