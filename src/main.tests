@@ -1,5 +1,6 @@
 // These tests run the real main on a simulated network and clock.
 import bytes
+import codec
 import json
 import tasks
 import time
@@ -905,7 +906,7 @@ table Written | value: Str {
 }
 
 type SmallRevision = Int where 1 <= it <= 3
-type Event = sent(Spot, Trait, SmallRevision, Written) | filled(Spot) | crashed
+type Event = sent(Spot, Trait, SmallRevision, Written) | filled(Spot) | crashed | stopped
 type Season = List<Event> where it.size <= 20
 
 // A plain model of the ticket's rules. It lists the values that were saved, oldest first.
@@ -952,20 +953,29 @@ fn Paper.check_results(self) {
   expect result_lines()[1..] == expected
 }
 
-test "replies, missed plots and results agree with scores kept on paper" (season: Season) {
-  with_scores(trial: small_trial(), () => {
-    var paper = Paper {}
-    for event in season {
-      match event {
-        :sent(spot, kind, revision, written) => paper.send(spot, kind, revision, written.value)
-        :filled(spot) => for kind in Trait.all { paper.send(spot, kind, 1, "{Int(spot)}") }
-        :crashed => {
-          power_loss()
-          start([])
-        }
+fn play(season: Season) -> Paper {
+  var paper = Paper {}
+  for event in season {
+    match event {
+      :sent(spot, kind, revision, written) => paper.send(spot, kind, revision, written.value)
+      :filled(spot) => for kind in Trait.all { paper.send(spot, kind, 1, "{Int(spot)}") }
+      :crashed => {
+        power_loss()
+        start([])
+      }
+      :stopped => {
+        send_sigterm()
+        start([])
       }
     }
+  }
 
+  paper
+}
+
+test "replies, missed plots and results agree with scores kept on paper" (season: Season) {
+  with_scores(trial: small_trial(), () => {
+    paper = play(season)
     paper.check_walk("forward", Spot.all)
     paper.check_walk("backward", Spot.all.reversed())
     paper.check_results()
@@ -1034,6 +1044,101 @@ test "a log whose last page of scores is zeroed after a clean stop is damaged" {
 
     write_file("scores/scores.0", log)
     expect_damaged()
+  })
+}
+
+// What befalls the end of a file. `size` counts back from the last byte that isn't zero.
+data Loss { size: u16, is_zeroed: Bool }
+
+fn Loss.strike(self, file: Str) {
+  whole = bytes_of(file)
+  used = (whole.find_last_where(byte => byte != 0) else return) + 1
+  var left = copy whole[..used - Int(@size) % (used + 1)]
+  if @is_zeroed { left.grow_to(whole.size, 0) }
+  write_file(file, left)
+}
+
+test "after a clean stop, a log that loses its end gives every score or exit code 1" (
+  season: Season,
+  loss: Loss,
+  is_run_again: Bool,
+) {
+  with_scores(trial: small_trial(), () => {
+    paper = play(season)
+    send_sigterm()
+    if is_run_again {
+      start([])
+      power_loss()
+    }
+
+    // The scores are in one of the two files, and the other has only a heading.
+    log = ["scores/scores.0", "scores/scores.1"].max_by(file => bytes_of(file).size)
+    loss.strike(log else panic("there are two"))
+    if run_command(printing).exit_code != 0 {
+      expect_damaged()
+    } else {
+      start([])
+      paper.check_results()
+    }
+  })
+}
+
+// The log that `score_three_and_stop` left when a folder held nothing but the log's two files.
+const bare_log: List<Text> = [
+  "0a323138343231333439362031200a0a323636393031313338352031352082ba4269f48294918eb9413901836707",
+  "a444295782df277559010182df30f7fe45776865617450383234326330373962383734333136658277128d8f4768",
+  "656164696e6744727573740a0a31363032303133393930203130342082ba4269f48294918eb9413302836707a444",
+  "295782df277559010182df30f7fe45776865617450383234326330373962383734333136658277128d8f47686561",
+  "64696e6744727573740a0a3339363237303536203139342082ba4269f48294918eb9413501836707a444295782df",
+  "277559020182df30f7fe45776865617450383234326330373962383734333136658277128d8f4768656164696e67",
+  "44727573740a0a34303934353639303130203d3238320a",
+]
+
+fn write_bare_folder() {
+  var log = codec.from_hex(bare_log.join("")) else panic("it's hex")
+  log.grow_to(69_632, 0)
+  write_file("scores/scores.0", log)
+  write_file("scores/scores.1", "\n{"-".repeat(62)}\n")
+}
+
+fn first_rust_scores() -> List<Text> {
+  result_lines()[1..4].map(line => Text(line.cut_last(',').1 else panic("it has columns")))
+}
+
+test "neither a running server nor a crash makes a folder damaged, even one with only its log" {
+  with_scores(() => {
+    if each(true, false) {
+      score_three_and_stop()
+    } else {
+      kill()
+      write_bare_folder()
+    }
+
+    start([])
+    expect ask("SCORE 4 wheat 1,3 {scorer} heading rust 1 7") == "SAVED 4\n"
+    expect first_rust_scores() == ["3", "5", "7"]
+    kill()
+    expect first_rust_scores() == ["3", "5", "7"]
+    start([])
+    expect ask("SCORE 5 wheat 1,3 {scorer} heading rust 1 8") == "CONFLICT 5 revision=1 value=7\n"
+  })
+}
+
+test "whatever fails as the server stops and starts, the folder isn't damaged" {
+  with_scores(trial: small_trial(), () => {
+    expect ask(rust_score("1,1", 1)) == "SAVED 1\n"
+    send_sigterm()
+    start([])
+    expect ask(rust_score("1,1", 2)) == "SAVED 1\n"
+    simulate(() => {
+      send_sigterm()
+      start([])
+    })
+
+    power_loss()
+    expect result_lines()[1].ends_with(",,2")
+    start([])
+    expect standing_revision("1,1") == 2
   })
 }
 
