@@ -16,6 +16,8 @@ There are none.
 10. Following MISSED from `start` takes me to exactly the plots that lack a score, once each, in either direction.
 11. A note is only ever shown with the plot that it was written for.
 12. Adding, changing or removing a note never moves a variety, changes the fingerprint or loses a score.
+13. After a clean stop, a log that's cut short or zeroed at its end gives either every acknowledged score or exit code 1.
+14. A crash, a power cut, a failed write or a server that's still running never makes a sound folder count as damaged.
 
 ## Other rules
 The owner has settled these readings of the brief:
@@ -56,5 +58,6 @@ A user may also notice these:
 - A measurement that a stage lists twice has one score and one column. MISSED lists it twice in `due`, as NEXT does.
 - Scores under another fingerprint stop a trial even if it has no `sown`. With the same fingerprint, `--results` prints them without `sown`.
 - To `--results`, a folder that exists but has never been served has no scores.
+- A folder that has lost a score is damaged for every trial, whichever the score was for.
 - The results give a variety's name as it is, even if a spreadsheet would take it for a formula.
 - Files and keys are read only at startup, and one bad trial stops the server from starting.

@@ -3,7 +3,7 @@ import ./ledger { Ledger, Outcome }
 import ./office { Office, Response }
 import ./protocol { Reply }
 
-pub shared port Front = Desk { answer, repair }
+pub shared port Front = Desk { answer, repair, take_ledger }
 
 // There's no ledger if the server isn't recording.
 pub type Desk { pub office: Office, pub ledger: Ledger? }
@@ -52,3 +52,6 @@ fn reply_for(outcome: Outcome) -> Reply {
 pub fn Desk.repair(edit self) {
   if edit @ledger is some(kept) { kept.repair() }
 }
+
+// No more scores are recorded after this.
+pub fn Desk.take_ledger(edit self) -> Ledger? { @ledger.take() }

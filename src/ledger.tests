@@ -43,3 +43,17 @@ test "a log that holds something other than scores isn't opened" {
   wal.ended(log)
   expect open("scores") fails e and e.exit_code() == 1
 }
+
+test "a score that isn't known to be on disk isn't tallied" {
+  var log = wal.open("scores", log_name, _ => true)
+  with wal.Wal = edit log { _ = wal.write(bytes.encode(record(1, "3"))) }
+  wal.crashed(log)
+
+  // There's no room for the copy that would make it safe, but by the stop there's room for a tally.
+  Disk.free_bytes = 0
+  ledger = open("scores")
+  expect not ledger.log.is_ok()
+  Disk.free_bytes = 1_000_000
+  expect ledger.close() fails e and e.exit_code() == 1
+  expect tally.load("scores") is none
+}

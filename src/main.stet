@@ -227,6 +227,7 @@ fn run_server(address: net.Address, folder: cli.File?, files: [cli.File]) {
   with Front = Desk { office: served, ledger: kept } {
     was_told_to_stop = tasks.cancel_when(() => serve(socket), repair_until_told_to_stop)
     if not was_told_to_stop { fail config.exit_error(1, "the socket failed") }
+    if Front.take_ledger() is some(finished) { finished.close() }
   }
 }
 

@@ -1124,6 +1124,112 @@ test "neither a running server nor a crash makes a folder damaged, even one with
   })
 }
 
+test "a folder with only its log is protected from its next clean stop" {
+  with_scores(() => {
+    kill()
+    write_bare_folder()
+    start([])
+    send_sigterm()
+    write_file("scores/scores.0", bytes_of("scores/scores.0")[..150])
+    expect_damaged()
+  })
+}
+
+const tally_file = "scores/last-stop.json"
+
+test "a damaged folder is left as it is, and gives the scores that remain once its tally is removed" {
+  with_scores(() => {
+    score_three_and_stop()
+    left = copy bytes_of("scores/scores.0")[..250]
+    write_file("scores/scores.0", left)
+    expect_damaged()
+    expect bytes_of("scores/scores.0") == left
+
+    remove_file(tally_file)
+    expect first_rust_scores() == ["3", "", ""]
+    start([])
+    expect ask("SCORE 3 wheat 1,2 {scorer} heading rust 1 5") == "SAVED 3\n"
+    send_sigterm()
+    expect first_rust_scores() == ["3", "5", ""]
+  })
+}
+
+test "a log that was rewritten after a crash, and then cut, gives its scores to a new log" {
+  with_scores(() => {
+    score_three_and_stop()
+    log = bytes_of("scores/scores.0")
+    write_file("scores/scores.0", log[..283])  // The last score isn't marked as synced.
+    start([])
+    send_sigterm()
+    left = copy bytes_of("scores/scores.1")[..250]
+    write_file("scores/scores.1", left)
+    expect_damaged()
+    remove_file(tally_file)
+    expect_damaged()
+
+    for file in ["scores/scores.0", "scores/scores.1"] { remove_file(file) }
+
+    start([])
+    send_sigterm()
+    records = left.trim_start().cut('\n').1 else panic("a heading comes first")
+    write_file("scores/scores.0", concat([bytes_of("scores/scores.0"), records]))
+    expect first_rust_scores() == ["3", "", ""]
+  })
+}
+
+test "a folder is damaged if its log is gone, or is another that's as long" {
+  with_scores(() => {
+    for revision in 1..=3 { expect ask(rust_score("1,1", revision)) == "SAVED 1\n" }
+
+    send_sigterm()
+    for file in ["scores/scores.0", "scores/scores.1"] { remove_file(file) }
+
+    if each(true, false) { write_bare_folder() }
+    expect_damaged()
+  })
+}
+
+test "a tally that's cut short isn't taken for a smaller one, or for none" {
+  with_scores(trial: small_trial(), () => {
+    score_three_and_stop()
+    whole = bytes_of(tally_file)
+    for size in 0..whole.trim_end().size {
+      write_file(tally_file, whole[..size])
+      expect_damaged()
+    }
+  })
+}
+
+test "a stop that can't be tallied is exit code 1, and leaves the folder sound" {
+  with_scores(() => {
+    score_three_and_stop()
+    start([])
+    expect ask("SCORE 4 wheat 1,3 {scorer} heading rust 1 7") == "SAVED 4\n"
+    set_disk_fault(each(:full, :error))
+    expect ask("SCORE 5 wheat 1,3 {scorer} heading rust 2 8") == "ERROR 5 try-again\n"
+    since = checkpoint()
+    send_sigterm()
+    expect since.exit_codes() == [1] and since.was_logged("couldn't tally the scores")
+
+    set_disk_fault(:ok)
+    start([])
+    send_sigterm()
+    expect first_rust_scores() == ["3", "5", "7"]
+  })
+}
+
+test "whatever failed while scores were saved, a clean stop leaves a sound folder" {
+  with_scores(trial: small_trial(), () => {
+    for number in 1..=2 { udp_connect_to("handheld-{number}", 8090) }
+
+    simulate(() => for number in 1..=2 { _ = ask(rust_score("1,1", number), "handheld-{number}") })
+    wait_for(1m, () => ask(rust_score("1,2", 1)) == "SAVED 1\n")
+    send_sigterm()
+    power_loss()
+    expect result_lines()[2].ends_with(",,1")
+  })
+}
+
 test "whatever fails as the server stops and starts, the folder isn't damaged" {
   with_scores(trial: small_trial(), () => {
     expect ask(rust_score("1,1", 1)) == "SAVED 1\n"

@@ -1,11 +1,12 @@
 #!/usr/bin/env python3
-"""Scores a trial of 20,000 plots on the built server, kills it as handhelds send, and checks what stands."""
+"""Scores a trial of 20,000 plots on the built server, kills it as handhelds send, and checks what stands, and that a cut is noticed."""
 import csv
 import os
 import socket
 import subprocess
 import time
 from concurrent.futures import ThreadPoolExecutor
+from pathlib import Path
 
 from server import KEYS, PORT, serving, start
 
@@ -92,6 +93,35 @@ def score_until_killed(scores):
     return set(acknowledged)
 
 
+def check_cut_is_noticed(trial, scores):
+    """Cuts the stopped server's log in half, and then rescues what remains as README.md says."""
+    folder = Path(SCORES[1])
+    log = max(folder.glob("scores.[01]"), key=lambda file: file.stat().st_size)
+    os.truncate(log, len(log.read_bytes().rstrip(b"\0")) // 2)
+    keys = {"SCORER_KEY": KEYS["scorer"], "MANAGER_KEY": KEYS["manager"]}
+    for command in [["--listen", f"127.0.0.1:{PORT}"], ["--results"]] * 2:
+        ended = subprocess.run(
+            [os.environ["PROGRAM"], *command, *SCORES, f"{NAME}.json"],
+            env={**os.environ, **keys},
+            capture_output=True,
+            text=True,
+            timeout=60,
+        )
+        assert ended.returncode == 1 and "damaged" in ended.stderr and "label" not in ended.stdout, ended
+
+    (folder / "last-stop.json").unlink()
+    command = [os.environ["PROGRAM"], "--results", *SCORES, f"{NAME}.json"]
+    if subprocess.run(command, capture_output=True).returncode != 0:
+        # The log was rewritten after the kill, which depends on when that came.
+        damaged = folder.rename("damaged") / log.name
+        with serving([trial], options=SCORES):
+            pass
+        subprocess.run(f"LC_ALL=C sed '1,/./d' {damaged} >> {folder}/scores.0", shell=True, check=True)
+
+    remaining = results()[1]
+    assert remaining < set(scores) and len(remaining) > 0.45 * len(scores)
+
+
 def main():
     with serving([TRIAL]) as [line]:
         sown = [(plot, variety) for plot, _, variety in walk("NEXT", "forward", "manager")]
@@ -114,6 +144,9 @@ def main():
         missed = [stop for stop in lacking if stop[1]]
         assert walk("MISSED", "forward", "scorer") == missed
         assert walk("MISSED", "backward", "scorer") == missed[::-1]
+
+    assert results() == (sown, set(scores))
+    check_cut_is_noticed(trial, scores)
 
 
 main()
