@@ -1384,3 +1384,34 @@ test "a note with part of a variety's name is still sent to scorers, with a warn
 
   expect lines is [line] and has_all(line, ["wheat", "note for 1,1", "Birch Gold"])
 }
+
+fn with_note(text: Str, trial: Str) -> Text { noted(note_for("1,1", text), trial) }
+
+const numbered: Text = four_blocks("4f4ad5ddfadeb06e")
+
+test "a note with a numbered variety's name is still sent to scorers, with a warning" {
+  text = each("Resown with spare 19-104 seed", "Spare 19/104", "Spare 19 - 104", "Spare 19104")
+  lines = warnings_of(with_note(text, renamed("19-104")), numbered, () => {
+    expect ask("NEXT 1 wheat start forward {scorer} heading")
+      == "PLOT 1 plot=1,1 label=B1-001 stage=heading due=height,rust note=\"{text}\"\n"
+  })
+
+  expect lines is [line] and has_all(line, ["1,1", "19-104"])
+}
+
+test "a measurement with a numbered variety's name is warned of" {
+  expect warnings_of(measuring(renamed("19-104"), "vs-19-104"), numbered) is [line]
+    and has_all(line, ["vs-19-104", "name 19-104"])
+}
+
+test "a number is warned of however it's parted, unless it's short, partial or parted by words" {
+  for (variety, text, count) in [
+    ("19-104", "19 of 104 plants lost", 0),
+    ("19-104", "Hail on 19-10", 0),
+    ("19104", "Spare 19-104", 1),
+    ("1-23", "Spare 1-23", 0),
+  ] {
+    ended = command_on(with_note(text, renamed(variety)))
+    expect ended.exit_code == 0 and ended.stderr.lines().size == count
+  }
+}
