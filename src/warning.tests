@@ -131,3 +131,70 @@ test warnings_of_note {
   "4711", "Resown with 4711"                          => 1
   "20", "About 20% flattened"                         => 0
 }
+
+table Sign   | written: Str | is_digit: Bool {
+  one        | "1"          | true
+  zero       | "0"          | true
+  arabic     | "٣"          | true
+  full_width | "９"         | true
+  letter     | "k"          | false
+  cyrillic   | "Ж"          | false
+}
+
+// What may come after a letter or a digit.
+table Gap   | written: Str | is_break: Bool | has_letter: Bool {
+  nothing   | ""           | false          | false
+  invisible | "\u{200b}"   | false          | false
+  hyphen    | "-"          | true           | false
+  spaced    | " – "        | true           | false
+  point     | "."          | true           | false
+  symbol    | "№"          | true           | false
+  modifier  | "\u{2bc}"    | true           | false
+  word      | " of "       | true           | true
+}
+
+type LongName = List<(Sign, Gap)> where 4 <= it.size <= 8
+
+test "no name of four letters or digits is copied into a note in silence" (name: LongName) {
+  for kept in [name, name.map(((sign, gap)) => (if sign.is_digit { sign } else { :one }, gap))] {
+    variety = Variety(kept.map(((sign, gap)) => "{sign.written}{gap.written}").join("").trim())
+    text = note.NoteText("Spare {variety} seed")
+    given = Design {
+      name: "oats",
+      seed: "0123456789abcdef",
+      entries: Entries(medium([variety])),
+      field: [],
+      notes: [Note { row: 1, column: 2, text }],
+    }
+
+    expect given.giveaway_note() is not none or warnings_of_note(variety, text) == 1
+  }
+}
+
+// The gaps after each digit of a variety's name, and after the same digit in a note.
+type Gaps = List<(Gap, Gap)> where 1 <= it.size <= 7
+
+fn parted(gaps: [Gap]) -> Text {
+  List.filled_by(gaps.size, at => "{at + 1}{gaps[at].written}").join("").trim()
+}
+
+test "a number is warned of just if it has four digits, and no letter comes between them" (
+  gaps: Gaps,
+  is_in_longer_number: Bool,
+) {
+  (named, noted) = (gaps.map(pair => pair.0), gaps.map(pair => pair.1))
+  is_whole = gaps.size >= 4
+    and not named.any(gap => gap.has_letter)
+    and not noted[..gaps.size - 1].any(gap => gap.has_letter)
+
+  // As in any name, four or more digits in a row are also a part by themselves.
+  var has_part = false, start = 0
+  for last, gap in named {
+    if not gap.is_break and last < named.size - 1 { continue }
+    if last - start >= 3 and not noted[start..last].any(inner => inner.is_break) { has_part = true }
+    start = last + 1
+  }
+
+  text = if is_in_longer_number { "9{parted(noted)}9" } else { parted(noted) }
+  expect warnings_of_note(parted(named), text) == if is_whole or has_part { 1 } else { 0 }
+}
