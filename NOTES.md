@@ -49,6 +49,7 @@ A user may also notice these:
 - In a note, as in a variety's name, marks that change the direction of text count as control characters, and any Unicode space counts as a space.
 - A note for row or column 0, or a negative one, is for a plot that isn't planted.
 - A part's letters are counted as the variety's name has them, so `Bär` is too short for a warning, though `baer` has four. An invisible character neither splits a part nor counts in it.
+- A numbered variety's digits are warned of inside a longer number too, and in any script. So `119-1045` and `١٩-١٠٤` both match `19-104`.
 - Stages may be listed in any order, but no two may share a name or a start. The last one never ends, so close a season with a stage that has no measurements.
 - The path doesn't turn in a row that has no usable ground.
 - A request with several faults gets the first of `bad-request`, `denied`, `unknown-trial`, `not-recording`, `unknown-stage`, `not-planted` and `not-due`. So a wrong key, or a manager's SCORE, gets `denied` whether or not the trial exists.

@@ -92,10 +92,19 @@ fn has_run_in(pieces: [Text], names: Set<Text>) -> Bool {
   false
 }
 
-// The parts of a name that could give it away, as they'd be typed in a word. "KWS Müller" has
-// "muller" and "mueller".
-pub fn telling_parts(name: Str) -> List<Text> {
-  parts(name).filter(part => letter_count(part) >= min_part_size).flat_map(part => unaccented(part))
+// What could give a variety away: one part of its name, or all the digits of a name that has no
+// letters. Only those may be parted in any way, so "19-104" hints at "19104" but not at "KW 19104".
+pub type Clue = part(Text) | number(Text)
+
+// Parts are as they'd be typed in a word, so "KWS Müller" has "muller" and "mueller".
+pub fn clues_to(name: Str) -> List<Clue> {
+  telling = parts(name).filter(part => letter_count(part) >= min_part_size)
+  var clues = telling.flat_map(part => unaccented(part)).map(part => Clue.part(part))
+  if digits_between_letters(name) is [digits] and digits.size >= min_part_size {
+    clues.push(:number(digits))
+  }
+
+  clues
 }
 
 // Counts digits too, and a ligature such as "ﬂ" as its two letters.
@@ -103,17 +112,37 @@ fn letter_count(part: Str) -> Size {
   unicode.nfkc(part).char_list().count(char => unicode.is_letter(char) or unicode.is_digit(char))
 }
 
-// Each stretch of a text that could be a telling part. "vsElm" has "vsel", "vselm" and "selm".
-pub fn fragments(text: Str) -> List<Text> {
-  var found = List<Text>()
+// Splits a text at each letter, and keeps just the digits, in ASCII. "19-104 of 2" has "19104", ""
+// and "2".
+fn digits_between_letters(text: Str) -> List<Text> {
+  var runs: List<Text> = [""]
+  for char in parts(text).join("").chars {
+    if unicode.is_letter(char) { runs.push("") }
+    if unicode.digit_value(char) is some(digit) { runs[runs.size - 1].add_int(digit) }
+  }
+
+  runs
+}
+
+// Each stretch of a text that could be a clue. "vsElm" has "vsel", "vselm" and "selm".
+pub fn fragments(text: Str) -> List<Clue> {
+  var found = List<Clue>()
   for part in Set.of(folded_parts(text).join([])) {
-    for start in 0..part.size {
-      for end in start + min_part_size..=part.size {
-        // There's no slice that cuts a character in two.
-        if part.slice(start, end) is some(fragment) { found.push(fragment) }
-      }
-    }
+    each_stretch(part, stretch => found.push(:part(stretch)))
+  }
+
+  for digits in digits_between_letters(text) {
+    each_stretch(digits, stretch => found.push(:number(stretch)))
   }
 
   found
+}
+
+fn each_stretch(text: Str, visit: fn(Str)) {
+  for start in 0..text.size {
+    for end in start + min_part_size..=text.size {
+      // There's no slice that cuts a character in two.
+      if text.slice(start, end) is some(stretch) { visit(stretch) }
+    }
+  }
 }

@@ -2,7 +2,7 @@
 import ./calendar { Stage }
 import ./design { Design, Duplicate, Entry, Height, Variety }
 import ./note { Note }
-import ./spelling
+import ./spelling { Clue }
 import ./word { Word }
 
 // The name of a stage or a measurement, and a variety that it has a part of.
@@ -69,7 +69,7 @@ spec fn is_sent(word: Word, stages: [Stage]) -> Bool {
 }
 
 spec fn has_part_of(text: Str, variety: Variety) -> Bool {
-  any fragment in spelling.fragments(text) { spelling.telling_parts(variety).has(fragment) }
+  any fragment in spelling.fragments(text) { spelling.clues_to(variety).has(fragment) }
 }
 
 spec fn has_cause(hint: Hint, entries: [Entry]) -> Bool {
@@ -87,7 +87,7 @@ fn hints(stages: [Stage], entries: [Entry]) -> List<Hint> {
     }
   }
 
-  varieties = varieties_by_part(entries)
+  varieties = varieties_by_clue(entries)
   var found = List<Hint>()
   words = words_sent(stages)
   for at, word in words {
@@ -122,7 +122,7 @@ fn note_hints(notes: [Note], entries: [Entry]) -> List<NoteHint> {
   }
 
   if notes.is_empty() { return [] }
-  varieties = varieties_by_part(entries)
+  varieties = varieties_by_clue(entries)
   var found = List<NoteHint>()
   for note in notes {
     if variety_in(note.text, varieties) is some(variety) { found.push(NoteHint { note, variety }) }
@@ -144,24 +144,24 @@ fn words_sent(stages: [Stage]) -> List<Word> {
   words.keys()
 }
 
-fn varieties_by_part(entries: [Entry]) -> Map<Text, Variety> {
+fn varieties_by_clue(entries: [Entry]) -> Map<Clue, Variety> {
   claim every entry in entries {
-    every part in spelling.telling_parts(entry.name) { result.has(part) }
+    every clue in spelling.clues_to(entry.name) { result.has(clue) }
   }
 
-  claim every part, variety in result {
-    spelling.telling_parts(variety).has(part) and any entry in entries { entry.name == variety }
+  claim every clue, variety in result {
+    spelling.clues_to(variety).has(clue) and any entry in entries { entry.name == variety }
   }
 
-  var varieties = Map<Text, Variety>()
+  var varieties = Map<Clue, Variety>()
   for entry in entries {
-    for part in spelling.telling_parts(entry.name) { varieties[part] = entry.name }
+    for clue in spelling.clues_to(entry.name) { varieties[clue] = entry.name }
   }
 
   varieties
 }
 
-fn variety_in(text: Str, varieties: Map<Text, Variety>) -> Variety? {
+fn variety_in(text: Str, varieties: Map<Clue, Variety>) -> Variety? {
   claim match result {
     some(variety) => any fragment in spelling.fragments(text) { varieties.get(fragment) == variety }
     none => every fragment in spelling.fragments(text) { not varieties.has(fragment) }
