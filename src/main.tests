@@ -322,6 +322,7 @@ test "a trial of distinct varieties starts with no warning" {
     (renamed(), "8242c079b874316e"),
     (renamed("KW 1-23", "KW 12-3"), "9b1770f8bd9c30c8"),
     (renamed("Мироновская", "Безостая"), "95bfacf2d2fb9cbe"),
+    (renamed("Müller", "Muller"), "fa288da591faba4f"),
   ] {
     expect warnings_of(trial, four_blocks(fingerprint)) == []
   }
@@ -338,6 +339,19 @@ test "sown doesn't excuse a wrong fingerprint, or names that differ only in case
     .contains("that was sown")
   for trial in [renamed(damson: "CEDAR"), renamed("Blé", "Ble\u{301}")] {
     expect refusal_of(sown_as(trial, "8242c079b874316e")).contains("names a variety twice")
+  }
+}
+
+test "a Turkish name that's entered again with other i's is refused, or warned of once it's sown" {
+  for (first, second, fingerprint) in [
+    ("Kızıltan 91", "KIZILTAN 91", "75dac307ecd6b16f"),
+    ("Selimiye", "SELİMİYE", "0ddf74db222222c8"),
+    ("Kızıltan 91", "Kiziltan 91", "89922b693e3e0d0f"),
+  ] {
+    trial = renamed(first, second)
+    expect has_all(refusal_by_both(trial), [first, second, fingerprint])
+    expect warnings_of(sown_as(trial, fingerprint), four_blocks(fingerprint)) is [line]
+      and has_all(line, [first, second])
   }
 }
 
