@@ -361,6 +361,7 @@ table Glyph | usual: Str | other: Str         | is_digit: Bool {
   acute     | "é"        | "E\u{301}"         | false
   grave     | "è"        | "e\u{200d}\u{300}" | false
   sharp_s   | "ß"        | "SS"               | false
+  turkish   | "ı"        | "İ"                | false
   cyrillic  | "ж"        | "Ж"                | false
   han       | "麦"       | "麦"               | false
   one       | "1"        | "1"                | true
