@@ -41,6 +41,7 @@ A user may also notice these:
 - The order of the entries, and the trial's name, don't affect the layout.
 - A seed's characters are counted as a reader sees them, so a letter and its accent are one.
 - In a variety's name, the apostrophes `ʼ` and `ʻ` are punctuation, though Unicode calls them letters. An invisible character is never a break, even between digits.
+- An i's dot doesn't count beside another accent either, so `İ` with a circumflex is `î`. A dot on any other letter counts, as in `ż`.
 - Symbols never tell two varieties apart, so `Alder+` is `Alder`, and `+` is `-`.
 - A refusal for a variety entered twice gives the first such pair. With `sown`, each later spelling gets one warning, beside the first. A wrong `sown` is refused as any other is, without the fingerprint.
 - Messages put a name in quotes unless it's a plain word, and write `"` as `\x22` and `\` as `\x5c`.

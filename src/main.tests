@@ -337,7 +337,13 @@ test "a trial that was sown with a variety entered twice is served, with a warni
 test "sown doesn't excuse a wrong fingerprint, or names that differ only in case or encoding" {
   expect refusal_of(sown_as(renamed("King's", "King’s"), "8242c079b874316e"))
     .contains("that was sown")
-  for trial in [renamed(damson: "CEDAR"), renamed("Blé", "Ble\u{301}")] {
+  for trial in [
+    renamed(damson: "CEDAR"),
+    renamed("Blé", "Ble\u{301}"),
+    renamed("Kızıltan", "KıZıLTAN"),
+    renamed("ŉ Koring", "ʼN KORING"),
+    renamed("İpek", "I\u{307}pek"),
+  ] {
     expect refusal_of(sown_as(trial, "8242c079b874316e")).contains("names a variety twice")
   }
 }

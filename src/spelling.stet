@@ -6,6 +6,8 @@ import unicode
 // A shorter part of a name, such as "Red", is too often in a word by chance.
 const min_part_size = 4
 
+const dot_above: Char = '\u{307}'
+
 // Two names are one variety just if they have the same key. "King’s Gold" has the key "kingsgold".
 // Breeders' codes differ by where their digits are parted, so "KW 1/23" has "kw1-23".
 pub fn key(name: Str) -> Text {
@@ -17,7 +19,18 @@ pub fn key(name: Str) -> Text {
     ends_in_digit = unicode.is_digit(chars[chars.size - 1])
   }
 
-  unicode.name_key(joined)
+  with_one_i(unicode.name_key(joined))
+}
+
+// The capital of "i" is "İ" in Turkish, where "I" is that of "ı", so an i's dot can't count.
+fn with_one_i(lowered: Str) -> Text {
+  var kept = "", is_on_i = false
+  for char in unicode.nfd(lowered).replace("ı", "i").chars {
+    if unicode.category(char) is not :nonspacing_mark { is_on_i = char == 'i' }
+    if not (is_on_i and char == dot_above) { kept.push_char(char) }
+  }
+
+  kept
 }
 
 // Splits a name at spaces, punctuation and symbols. An invisible character is dropped, and splits
