@@ -1436,3 +1436,19 @@ test "a number is warned of however it's parted, unless it's short, partial or p
     expect ended.exit_code == 0 and ended.stderr.lines().size == count
   }
 }
+
+test "the refusal of a plainly repeated variety gives both spellings, and no fingerprint" {
+  again = each("CEDAR", "Cedar")
+  trial = renamed(damson: again)
+  message = refusal_by_both(each(copy trial, sown_as(trial, "8242c079b874316e")))
+  expect message.contains("Cedar and {again}") and not message.contains("sown")
+}
+
+test "the refusal of a note or a measurement gives the variety that it names" {
+  expect has_all(refusal_by_both(with_note("Scored as a no show", renamed("Asano"))), [
+    "Asano", "1,1",
+  ])
+  expect has_all(refusal_by_both(measuring(example, "vs-birch-gold")), [
+    "vs-birch-gold", "Birch Gold",
+  ])
+}
