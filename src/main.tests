@@ -1452,3 +1452,40 @@ test "the refusal of a note or a measurement gives the variety that it names" {
     "vs-birch-gold", "Birch Gold",
   ])
 }
+
+// Where a variety's name can turn up again, to get its trial refused.
+type Echo = entry | respelled_entry | stage | measurement | note
+
+type Others = List<Typing> where it.size <= 3
+
+fn trial_with(echo: Echo, names: [Text]) -> Text {
+  entries = names.map(name => "\{\"name\": {json.encode(name)}, \"height\": \"medium\"}")
+  trial =
+    `{"name": "drawn", "seed": "0123456789abcdef", "entries": [], "field": ["....."]}`.replace(
+      "[]",
+      "[{entries.join(", ")}]",
+    )
+  stages =
+    `"stages": [{"name": "s", "from": "2027-03-15T00:00:00Z", "measurements": ["m"]}], "field"`
+  match echo {
+    :entry | :respelled_entry => trial
+    :stage => trial.replace(`"field"`, stages.replace(`"s"`, `"vsBleDOr"`))
+    :measurement => trial.replace(`"field"`, stages.replace(`"m"`, `"bledor"`))
+    :note => with_note("Spare ble dor", trial)
+  }
+}
+
+test "whatever gets a trial refused for a variety, the message has it as entered, and no other" (
+  echo: Echo,
+  others: Others,
+  place: u8,
+) {
+  var names = List.filled_by(others.size, at => "Other {at}k{written(others[at])}")
+  names.insert(Int(place) % (names.size + 1), "Blé d’Or")
+  if echo is :entry { names.push("BLÉ D’OR") }
+  if echo is :respelled_entry { names.push("Blé d'Or") }
+
+  ended = command_on(trial_with(echo, names))
+  expect ended.exit_code == 2 and not ended.stderr.contains("Other")
+  expect names.all(name => name.starts_with("Other") or ended.stderr.contains(name))
+}
