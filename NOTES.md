@@ -43,10 +43,11 @@ A user may also notice these:
 - In a variety's name, the apostrophes `ʼ` and `ʻ` are punctuation, though Unicode calls them letters. An invisible character is never a break, even between digits.
 - An i's dot doesn't count beside another accent either, so `İ` with a circumflex is `î`. A dot on any other letter counts, as in `ż`.
 - Symbols never tell two varieties apart, so `Alder+` is `Alder`, and `+` is `-`.
-- A refusal for a variety entered twice gives the first such pair. With `sown`, each later spelling gets one warning, beside the first. A wrong `sown` is refused as any other is, without the fingerprint.
+- A refusal for a variety entered twice gives the first pair that `sown` wouldn't excuse, or else the first pair. With `sown`, each later spelling gets one warning, beside the first. A wrong `sown` is refused as any other is, without the fingerprint.
 - Messages put a name in quotes unless it's a plain word, and write `"` as `\x22` and `\` as `\x5c`.
 - A trial is refused if a stage or a measurement names a variety, ignoring case, accents and punctuation, so `vs-mueller` and `daysAfterMuller` both name `Müller`. Varieties that are only numbers are exempt, and a name of one letter counts only if `-` or `_` sets it apart.
 - A note is held to the same rules as a stage's name: it's refused if it names any of its trial's varieties, wherever that grows, and warned of if it has part of one. In a note, any space, punctuation or symbol sets a name apart, so `Dug by a badger` names a variety `A`. In a script with no capitals, such as Chinese, a name counts wherever it appears.
+- If a note, a stage or a measurement names several varieties, its refusal gives one of them.
 - In a note, as in a variety's name, marks that change the direction of text count as control characters, and any Unicode space counts as a space.
 - A note for row or column 0, or a negative one, is for a plot that isn't planted.
 - A part's letters are counted as the variety's name has them, so `Bär` is too short for a warning, though `baer` has four. An invisible character neither splits a part nor counts in it.

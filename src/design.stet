@@ -22,13 +22,7 @@ pub fn Height.clashes_with(self, other: Height) -> Bool {
 
 pub data Entry { name: Variety, height: Height }
 
-pub type Entries = List<Entry>
-  where not it.is_empty(), "can't be empty", has_distinct_names(it), "names a variety twice"
-
-// This holds even of a trial that's sown, so it has to allow what only `Design.duplicates` finds.
-fn has_distinct_names(entries: [Entry]) -> Bool {
-  Set.of(entries.map(entry => unicode.name_key(entry.name))).size == entries.size
-}
+pub type Entries = List<Entry> where not it.is_empty(), "can't be empty"
 
 pub type BlockCount = Int where it >= 1
 
@@ -51,31 +45,39 @@ pub Duplicate is Shown {
 }
 
 // Pairs each later spelling of a variety with its first.
-pub fn Design.duplicates(self) -> List<Duplicate> {
+pub fn Design.duplicates(self) -> List<Duplicate> { duplicates_by(@entries, spelling.key) }
+
+// Returns a pair that differs at most in case or encoding, if there is one. That's refused even in
+// a trial that's sown, so finding more here would stop trials that are in the ground.
+pub fn Design.plain_duplicate(self) -> Duplicate? {
+  duplicates_by(@entries, unicode.name_key).first()
+}
+
+// Pairs each later name that has a key with the first that does.
+fn duplicates_by(entries: [Entry], key_of: fn(Str) -> Text) -> List<Duplicate> {
   claim every duplicate in result {
-    spelling.key(duplicate.first) == spelling.key(duplicate.again)
-      and any later, entry in @entries {
-        entry.name == duplicate.again
-          and any earlier in 0..later { @entries[earlier].name == duplicate.first }
-      }
+    key_of(duplicate.first) == key_of(duplicate.again) and any later, entry in entries {
+      entry.name == duplicate.again
+        and any earlier in 0..later { entries[earlier].name == duplicate.first }
+    }
   }
 
-  claim every later, entry in @entries {
+  claim every later, entry in entries {
     every earlier in 0..later {
-      if spelling.key(@entries[earlier].name) == spelling.key(entry.name) {
+      if key_of(entries[earlier].name) == key_of(entry.name) {
         any duplicate in result { duplicate.again == entry.name }
       }
     }
   }
 
   var firsts = Map<Text, Variety>(), found = List<Duplicate>()
-  for at, entry in @entries {
-    invariant every earlier in 0..at { firsts.has(spelling.key(@entries[earlier].name)) }
+  for at, entry in entries {
+    invariant every earlier in 0..at { firsts.has(key_of(entries[earlier].name)) }
     invariant every key, first in firsts {
-      spelling.key(first) == key and any earlier in 0..at { @entries[earlier].name == first }
+      key_of(first) == key and any earlier in 0..at { entries[earlier].name == first }
     }
 
-    key = spelling.key(entry.name)
+    key = key_of(entry.name)
     match firsts.get(key) {
       some(first) => found.push(Duplicate { first, again: entry.name })
       none => firsts[key] = entry.name
@@ -86,12 +88,12 @@ pub fn Design.duplicates(self) -> List<Duplicate> {
 }
 
 // Scorers are sent the names of stages and measurements, so returns one that names a variety, if
-// there is one.
-pub fn Design.giveaway(self) -> Word? {
+// there is one, with that variety.
+pub fn Design.giveaway(self) -> (Word, Variety)? {
   varieties = hidden_names(@entries)
   for stage in @stages {
     for word in [stage.name] + stage.measurements {
-      if spelling.names_any(word, varieties) { return word }
+      if variety_named(word, varieties) is some(variety) { return (word, variety) }
     }
   }
 
@@ -99,13 +101,28 @@ pub fn Design.giveaway(self) -> Word? {
 }
 
 // Scorers are sent notes too, so returns one that names a variety, wherever that grows.
-pub fn Design.giveaway_note(self) -> Note? {
+pub fn Design.giveaway_note(self) -> (Note, Variety)? {
   varieties = hidden_names(@entries)
-  @notes.first_where(note => spelling.names_any(note.text, varieties))
+  for note in @notes {
+    if variety_named(note.text, varieties) is some(variety) { return (note, variety) }
+  }
+
+  none
 }
 
-// A variety that's only a number doesn't count, since stages and notes often have numbers.
-fn hidden_names(entries: [Entry]) -> Set<Text> {
-  names = entries.flat_map(entry => spelling.unaccented(entry.name))
-  Set.of(names.filter(name => name.to_u64() is none))
+fn variety_named(text: Str, varieties: Map<Text, Variety>) -> Variety? {
+  varieties.get(try spelling.find_name(text, name => varieties.has(name)))
+}
+
+// Finds each variety by its unaccented names. One that's only a number doesn't count, since stages
+// and notes often have numbers.
+fn hidden_names(entries: [Entry]) -> Map<Text, Variety> {
+  var varieties = Map<Text, Variety>()
+  for entry in entries {
+    for name in spelling.unaccented(entry.name) {
+      if name.to_u64() is none { varieties[name] = entry.name }
+    }
+  }
+
+  varieties
 }

@@ -7,7 +7,7 @@ fn giveaway_in(variety: Variety, stage: Word, measurement: Word) -> Word? {
     entries: [Entry { name: variety, height: :medium }],
     field: [],
     stages: [Stage { name: stage, from: Moment.epoch(), measurements: ["height", measurement] }],
-  }.giveaway()
+  }.giveaway()?.0
 }
 
 test "a stage or a measurement may not name a variety, however it's spelled" {

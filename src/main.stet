@@ -8,10 +8,11 @@ import net
 import serving
 import settings
 import tasks
+import unicode
 import server/config
 import server/wal
 import ./access
-import ./design { Design }
+import ./design { Design, Duplicate }
 import ./desk { Desk, Front }
 import ./layout
 import ./ledger { Ledger }
@@ -71,6 +72,14 @@ spec fn lists_each_variety_once(given: Design) -> Bool {
   }
 }
 
+spec fn differs_beyond_case(given: Design) -> Bool {
+  every later, entry in given.entries {
+    every earlier in 0..later {
+      unicode.name_key(given.entries[earlier].name) != unicode.name_key(entry.name)
+    }
+  }
+}
+
 fn load_trials(files: [cli.File]) -> Map<Text, Trial> {
   claim if succeeds { may_all_run_together(result) }
 
@@ -81,6 +90,7 @@ fn load_trials(files: [cli.File]) -> Map<Text, Trial> {
       given.name == name
         and given.giveaway() is none
         and given.giveaway_note() is none
+        and differs_beyond_case(given)
         and (given.sown is not none or lists_each_variety_once(given))
         and (given.sown is none or given.sown == served.layout.fingerprint())
     }
@@ -131,17 +141,28 @@ fn lay_out(given: Design) -> Trial {
   claim if succeeds { result.layout.design == given and given.giveaway() is none }
   claim if succeeds { given.giveaway_note() is none }
   claim if succeeds and given.sown is some(sown) { result.layout.fingerprint() == sown }
+  claim if succeeds { differs_beyond_case(given) }
   claim if succeeds and given.sown is none { lists_each_variety_once(given) }
   claim if succeeds { warning.log_all(given) returned _ }
 
-  if given.giveaway() is some(word) {
-    fail config.exit_error(2, "{given.name}: scorers would be sent {word}, which names a variety")
-  }
-
-  if given.giveaway_note() is some(note) {
+  if given.plain_duplicate() is some(Duplicate { first, again }) {
     fail config.exit_error(
       2,
-      "{given.name}: scorers would be sent {note.text}, which names a variety: reword the note for {note.place()}",
+      "{given.name}: names a variety twice, as {first} and {again}: remove one",
+    )
+  }
+
+  if given.giveaway() is some((word, variety)) {
+    fail config.exit_error(
+      2,
+      "{given.name}: scorers would be sent {word}, which names a variety ({variety})",
+    )
+  }
+
+  if given.giveaway_note() is some((note, variety)) {
+    fail config.exit_error(
+      2,
+      "{given.name}: scorers would be sent {note.text}, which names a variety ({variety}): reword the note for {note.place()}",
     )
   }
 

@@ -413,8 +413,7 @@ fn meant(typing: [Keystroke]) -> List<(Glyph, Bool)> {
 }
 
 fn starts_with_both(first: Variety, second: Variety) -> Bool {
-  entries =
-    Entries.of([first, second].map(name => Entry { name, height: :medium })) else return false
+  entries = Entries([first, second].map(name => Entry { name, height: :medium }))
   _ = lay_out(Design { name: "drawn", seed: "0123456789abcdef", entries, field: [".."] }) catch _ {
     return false
   }

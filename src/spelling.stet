@@ -61,11 +61,11 @@ fn folded_parts(text: Str) -> List<List<Text>> {
   [parts(text_search.fold(text)), parts(text_search.fold(spelled_out))]
 }
 
-// Says whether one of the unaccented names is set apart in the text. One letter has to be a whole
-// part, or a variety "V" would rule out a stage "V6".
-pub fn names_any(text: Str, names: Set<Text>) -> Bool {
-  folded_parts(text).any(whole => whole.any(part => names.has(part)))
-    or folded_parts(hyphenated(text)).any(pieces => has_run_in(pieces, names))
+// Returns an unaccented name that's set apart in the text, if there is one. One letter has to be a
+// whole part, or a variety "V" would rule out a stage "V6".
+pub fn find_name(text: Str, is_name: fn(Str) -> Bool) -> Text? {
+  folded_parts(text).join([]).first_where(part => is_name(part))
+    else folded_parts(hyphenated(text)).filter_map(pieces => find_run(pieces, is_name)).first()
 }
 
 // "NDVIOfBirch2" becomes "NDVI-Of-Birch-2". Scripts with no capitals often have no spaces either,
@@ -93,16 +93,16 @@ fn runs_on(before: Char, char: Char, after: Char?) -> Bool {
 }
 
 // The pieces "vs" and "birch" have the runs "vs", "vsbirch" and "birch". One letter isn't a run.
-fn has_run_in(pieces: [Text], names: Set<Text>) -> Bool {
+fn find_run(pieces: [Text], is_name: fn(Str) -> Bool) -> Text? {
   for start in 0..pieces.size {
     var run = ""
     for piece in pieces[start..] {
       run.add(piece)
-      if run.size > 1 and names.has(run) { return true }
+      if run.size > 1 and is_name(run) { return run }
     }
   }
 
-  false
+  none
 }
 
 // What could give a variety away: one part of its name, or all the digits of a name that has no
