@@ -1488,3 +1488,21 @@ test "whatever gets a trial refused for a variety, the message has it as entered
   expect ended.exit_code == 2 and not ended.stderr.contains("Other")
   expect names.all(name => name.starts_with("Other") or ended.stderr.contains(name))
 }
+
+fn heading_with(measurements: [Text], trial: Str) -> Text {
+  trial.replace(`["height", "rust"]`, json.encode(copy measurements))
+}
+
+test "a measurement that a stage lists twice is due once, where it first appears" {
+  with_scores(trial: heading_with(["rust", "height", "rust"], sown_example()), () => {
+    first = "plot=1,1 label=B1-001 stage=heading"
+    for verb in ["NEXT", "MISSED"] {
+      expect ask("{verb} 1 wheat start forward {scorer} heading")
+        == "PLOT 1 {first} due=rust,height\n"
+    }
+
+    expect ask("SCORE 2 wheat 1,1 {scorer} heading height 1 90") == "SAVED 2\n"
+    expect ask("MISSED 3 wheat start forward {scorer} heading") == "PLOT 3 {first} due=rust\n"
+    expect result_lines()[0].ends_with(",tillering.vigor,heading.rust,heading.height")
+  })
+}
