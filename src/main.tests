@@ -1506,3 +1506,21 @@ test "a measurement that a stage lists twice is due once, where it first appears
     expect result_lines()[0].ends_with(",tillering.vigor,heading.rust,heading.height")
   })
 }
+
+type Listing = List<Trait> where it.size <= 6
+
+test "what's due is one score for each column of the results, in their order" (listing: Listing) {
+  with_scores(trial: heading_with(listing.map(kind => Text(kind.name)), small_trial()), () => {
+    columns =
+      result_lines()[0].split(',').list()[5..].map(name => Text(name.trim_prefix("heading.")))
+    expect Set.of(columns) == Set.of(listing.map(kind => Text(kind.name)))
+    for at, column in columns {
+      for (verb, due) in [("NEXT", columns[..]), ("MISSED", columns[at..])] {
+        expect ask("{verb} 1 wheat start forward {scorer} heading")
+          == "PLOT 1 plot=1,1 label=B1-001 stage=heading due={due.join(",")}\n"
+      }
+
+      expect ask("SCORE 1 wheat 1,1 {scorer} heading {column} 1 5") == "SAVED 1\n"
+    }
+  })
+}
