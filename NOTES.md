@@ -58,7 +58,7 @@ A user may also notice these:
 - A revision is read as a number, as an id is, so `01` is 1. A value is compared as text, so `3.0` doesn't repeat `3`.
 - A score that got `try-again`, or no reply, may turn out to stand after a restart. Sending it again settles that.
 - MISSED gives `END` before the first stage, since nothing is due.
-- A measurement that a stage lists twice has one score and one column. MISSED lists it twice in `due`, as NEXT does.
+- A measurement that a stage lists twice has one score and one column, and is in `due` once, where it first appears. It still counts twice toward the stage's 32.
 - Scores under another fingerprint stop a trial even if it has no `sown`. With the same fingerprint, `--results` prints them without `sown`.
 - To `--results`, a folder that exists but has never been served has no scores.
 - A folder that has lost a score is damaged for every trial, whichever the score was for.

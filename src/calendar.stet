@@ -8,6 +8,14 @@ pub type Measurements = List<Word> where it.size <= 32, "can't have more than 32
 // A stage lasts from `from` until the next one begins.
 pub data Stage is Json { name: Word, from: Moment, measurements: Measurements = [] }
 
+// A measurement that's listed twice has only one score, so it's due once, where it first appears.
+pub fn Stage.due(self) -> List<Word> {
+  claim result.all_distinct(measurement => measurement)
+  claim every measurement: Word { result.has(measurement) == @measurements.has(measurement) }
+
+  Set.of(@measurements).keys()
+}
+
 // One measurement at one stage, for which each plot gets a score.
 pub data Assessment { stage: Word, measurement: Word }
 

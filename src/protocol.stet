@@ -128,7 +128,7 @@ pub fn Reply.line(self, id: u32) -> Text {
 // The variety comes last, because its name may have spaces.
 fn Stop.fields(self) -> Text {
   task = match @stage {
-    some(stage) => "stage={stage.name} due={stage.measurements.join(",")}"
+    some(stage) => "stage={stage.name} due={stage.due().join(",")}"
     none => "stage= due="
   }
 
