@@ -23,6 +23,13 @@ pub type Outcome = saved | conflict(standing: Score?) | try_again
 
 // Creates the folder if necessary, and keeps other servers out of it until the program ends.
 pub fn open(folder: Path) -> Ledger {
+  // No log is opened until it has been checked against the folder's tally, if there is one.
+  claim before wal.open_blocking(_, _, _) {
+    any tally.load(_) returned left {
+      left is none or any read_whole(_, stopped, _) returned _ { left == stopped }
+    }
+  }
+
   var book = Book(), held = tally.empty
   log = {
     // Opening a log may rewrite it, and a damaged one should stay as it is.
@@ -41,9 +48,13 @@ pub fn open(folder: Path) -> Ledger {
 
 // Returns every score that was acknowledged before the call, even while a server has the folder.
 pub fn read(folder: Path) -> Book {
-  if io.stat(folder) is none { fail config.exit_error(2, "there's no folder {folder}") }
+  // The tally is read first, or a server that stopped meanwhile could tally scores that weren't
+  // read.
+  claim before read_whole(_, stopped, _) {
+    any tally.load(_) returned left { stopped == (left else tally.empty) }
+  }
 
-  // This comes first, or a server that stopped meanwhile could tally scores that weren't read.
+  if io.stat(folder) is none { fail config.exit_error(2, "there's no folder {folder}") }
   stopped = tally.load(folder) else tally.empty
 
   // A server that starts, or takes back a failed write, changes the file that's being read.
@@ -115,6 +126,10 @@ pub fn Ledger.submit(edit self, record: Record) -> Outcome {
       or (cell == record.cell and verdict is :next and result is :saved)
   }
 
+  // The tally counts each score that's acknowledged, and none that failed.
+  claim @tally.scores
+    == (old @tally).scores + if result is :saved and verdict is :next { 1 } else { 0 }
+
   match record.score.against(@book.standing(record.cell)) {
     :conflict => :conflict(@book.standing(record.cell))
     // What was replayed after a crash isn't known to be on disk until the log has been copied.
@@ -138,6 +153,9 @@ pub fn Ledger.repair(edit self) { _ = @log.repair() }
 
 // Leaves a tally in the folder, so that losing any of these scores is noticed from now on.
 pub fn Ledger.close(take self) {
+  claim if succeeds { io.Folder.save returned _ }
+  claim before io.Folder.save(_, _, _, _, _) { last wal.BlockingLog.repair(_) returned true }
+
   // A power cut could still take back a record that isn't known to be on disk.
   if not @log.repair() { fail unclean_stop("the log can't be written") }
   @tally.save(@folder) catch e { fail unclean_stop("{e}") }
