@@ -1,4 +1,5 @@
 # Reviews
+The four numbered bugs below have since been fixed.
 
 ## 2027-01-08, of eca0e2b
 Two bugs, both seen on the built program.
