@@ -36,16 +36,26 @@ const scorer: Text = "scorer {scorer_key}"
 const manager: Text = "manager {manager_key}"
 const both_keys: List<Text> = ["SCORER_KEY={scorer_key}", "MANAGER_KEY={manager_key}"]
 
-fn with_server(scene: fn()) {
-  scenarios.run(
-    main,
-    settings: [both_keys[0], both_keys[1], "--listen", "127.0.0.1:8090", "wheat.json"],
-    files: [("wheat.json", wheat)],
-    () => {
-      udp_connect_to("handheld", 8090)
-      scene()
-    },
-  )
+const listening = "--listen 127.0.0.1:8090"
+const recording: Text = "{listening} --scores scores"
+
+// Nothing has been started when the scene begins. `start([])` gives the server these arguments.
+fn with_files(files: [(Str, [u8])], scene: fn(), arguments: Str = "", keys: [Text] = both_keys) {
+  settings = keys.map(key => key[..]) + arguments.words().list()
+  scenarios.run(main, autostart: false, settings: settings, files: files, scene)
+}
+
+fn start_and_connect() {
+  start([])
+  udp_connect_to("handheld", 8090)
+}
+
+// The trial is in trial.json.
+fn with_server(scene: fn(), trial: Str = wheat, options: Str = listening) {
+  with_files([("trial.json", trial)], arguments: "{options} trial.json", () => {
+    start_and_connect()
+    scene()
+  })
 }
 
 fn ask(request: Str, handheld: Str = "handheld") -> Text {
@@ -55,17 +65,11 @@ fn ask(request: Str, handheld: Str = "handheld") -> Text {
 // Returns what the server says when it refuses to start. The trial is in trial.json.
 fn refusal_of(trial: Str, files: Str = "trial.json", keys: [Text] = both_keys) -> Text {
   var message = ""
-  scenarios.run(
-    main,
-    autostart: false,
-    settings: keys.map(key => key[..]),
-    files: [("trial.json", trial), ("wheat.json", wheat)],
-    () => {
-      ended = run_command("--listen 127.0.0.1:8090 {files}")
-      expect ended.exit_code == 2
-      message = ended.stderr
-    },
-  )
+  with_files([("trial.json", trial), ("wheat.json", wheat)], keys: keys, () => {
+    ended = run_command("{listening} {files}")
+    expect ended.exit_code == 2
+    message = ended.stderr
+  })
 
   message
 }
@@ -196,32 +200,18 @@ test "a trial that's copied for a second site needs a seed of its own" {
 }
 
 test "two trials that are already sown with one seed are served, with a warning" {
-  scenarios.run(
-    main,
-    autostart: false,
-    settings: [
-      both_keys[0],
-      both_keys[1],
-      "--listen",
-      "127.0.0.1:8090",
-      "wheat.json",
-      "north.json",
-    ],
-    files: [
-      ("wheat.json", sown_as(wheat, "6bbca07f91196755")),
-      ("north.json", sown_as(second_site(), "5141187ab55c39e5")),
-    ],
-    () => {
-      since = checkpoint()
-      start([])
-      expect since.was_logged("was sown with the same seed")
-      udp_connect_to("handheld", 8090)
-      for trial in ["wheat", "north"] {
-        expect ask("NEXT 1 {trial} start forward {scorer}")
-          == "PLOT 1 plot=1,1 label=B1-001 stage= due=\n"
-      }
-    },
-  )
+  first = sown_as(wheat, "6bbca07f91196755")
+  second = sown_as(second_site(), "5141187ab55c39e5")
+  arguments = "{listening} first.json second.json"
+  with_files([("first.json", first), ("second.json", second)], arguments: arguments, () => {
+    since = checkpoint()
+    start_and_connect()
+    expect since.was_logged("was sown with the same seed")
+    for trial in ["wheat", "north"] {
+      expect ask("NEXT 1 {trial} start forward {scorer}")
+        == "PLOT 1 plot=1,1 label=B1-001 stage= due=\n"
+    }
+  })
 }
 
 test "a seed is measured in characters, and not in bytes" {
@@ -246,7 +236,7 @@ test "a walk carries on after a crash, and after an edit to the calendar of a so
     before = ask(request)
     kill()
     sown = sown_as(wheat, "6bbca07f91196755")
-    write_file("wheat.json", sown.replace("rust", "mildew"))
+    write_file("trial.json", sown.replace("rust", "mildew"))
     since = checkpoint()
     start([])
     expect since.output()
@@ -297,20 +287,13 @@ fn ask_nothing() {}
 // Starts the server on a copy of the example, and returns the lines that it logs.
 fn warnings_of(trial: Str, printed: Str, scene: fn() = ask_nothing) -> List<Text> {
   var lines = List<Text>()
-  scenarios.run(
-    main,
-    autostart: false,
-    settings: [both_keys[0], both_keys[1], "--listen", "127.0.0.1:8090", "trial.json"],
-    files: [("trial.json", trial)],
-    () => {
-      since = checkpoint()
-      start([])
-      expect since.output() == "trial wheat: {printed}\nlistening on 127.0.0.1:8090\n"
-      lines = since.log_lines()
-      udp_connect_to("handheld", 8090)
-      scene()
-    },
-  )
+  with_files([("trial.json", trial)], arguments: "{listening} trial.json", () => {
+    since = checkpoint()
+    start_and_connect()
+    expect since.output() == "trial wheat: {printed}\nlistening on 127.0.0.1:8090\n"
+    lines = since.log_lines()
+    scene()
+  })
 
   lines
 }
@@ -475,10 +458,7 @@ test "with one variety of each height, each gets a warning" {
 // Runs a command with no keys set. The trial is in trial.json.
 fn command_on(trial: Str, arguments: Str = "--results trial.json") -> scenarios.CommandResult {
   var ended = scenarios.CommandResult {}
-  scenarios.run(main, autostart: false, files: [("trial.json", trial)], () => {
-    ended = run_command(arguments)
-  })
-
+  with_files([("trial.json", trial)], keys: [], () => { ended = run_command(arguments) })
   ended
 }
 
@@ -522,19 +502,7 @@ test "the results take one trial, and no address" {
 
 fn sown_example() -> Text { sown_as(example, "8242c079b874316e") }
 
-const recording = "--listen 127.0.0.1:8090 --scores scores"
-
-fn with_scores(scene: fn(), trial: Str = sown_example(), options: Str = recording) {
-  scenarios.run(
-    main,
-    settings: [both_keys[0][..], both_keys[1][..]] + options.words().list() + ["trial.json"],
-    files: [("trial.json", trial)],
-    () => {
-      udp_connect_to("handheld", 8090)
-      scene()
-    },
-  )
-}
+fn with_scores(scene: fn(), trial: Str = sown_example()) { with_server(scene, trial, recording) }
 
 fn score_and_correct() {
   first = "SCORE 1 wheat 1,1 {scorer} heading rust 1 3"
@@ -588,8 +556,8 @@ test "a score with several faults is told of the first, in a fixed order" {
 }
 
 test "scores are recorded only with a folder, and for a trial that's sown" {
-  (trial, options) = each((sown_example(), "--listen 127.0.0.1:8090"), (Text(example), recording))
-  with_scores(trial: trial, options: options, () => {
+  (trial, options) = each((sown_example(), Text(listening)), (Text(example), recording))
+  with_server(trial: trial, options: options, () => {
     expect ask("SCORE 12 wheat 1,3 {scorer} heading rust 1 2") == "ERROR 12 not-recording\n"
     expect ask("SCORE 1 wheat 9,9 {scorer} ripe smut 1 2") == "ERROR 1 not-recording\n"
     expect ask("MISSED 1 wheat start forward {scorer} heading") == "ERROR 1 not-recording\n"
