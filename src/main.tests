@@ -17,7 +17,9 @@ import ./field
 
 with scenarios
 
-const wheat = `
+// It has only four plots, so it's quick to lay out, which suits a test that starts the server many
+// times. It has the example's name, so that the same requests suit both.
+const tiny = `
   {
     "name": "wheat",
     "seed": "c0ffee00c0ffee00",
@@ -29,6 +31,8 @@ const wheat = `
     ]
   }
   `
+
+const tiny_fingerprint = "6bbca07f91196755"
 
 const scorer_key = "scorer-key-123456"
 const manager_key = "manager-key-123456"
@@ -51,7 +55,7 @@ fn start_and_connect() {
 }
 
 // The trial is in trial.json.
-fn with_server(scene: fn(), trial: Str = wheat, options: Str = listening) {
+fn with_server(scene: fn(), trial: Str = tiny, options: Str = listening) {
   with_files([("trial.json", trial)], arguments: "{options} trial.json", () => {
     start_and_connect()
     scene()
@@ -62,10 +66,11 @@ fn ask(request: Str, handheld: Str = "handheld") -> Text {
   write_bytes(handheld, request, 1s).bytes().utf8_lossy()
 }
 
-// Returns what the server says when it refuses to start. The trial is in trial.json.
+// Returns what the server says when it refuses to start. The trial is in trial.json, beside
+// tiny.json.
 fn refusal_of(trial: Str, files: Str = "trial.json", keys: [Text] = both_keys) -> Text {
   var message = ""
-  with_files([("trial.json", trial), ("wheat.json", wheat)], keys: keys, () => {
+  with_files([("trial.json", trial), ("tiny.json", tiny)], keys: keys, () => {
     ended = run_command("{listening} {files}")
     expect ended.exit_code == 2
     message = ended.stderr
@@ -171,37 +176,37 @@ test "a datagram that isn't a request gets no reply" {
 }
 
 test "the server doesn't start without sound trials" {
-  expect refusal_of(wheat, files: "").contains("at least one trial")
-  expect refusal_of(wheat, files: "trial.json trial.json").contains("two trials are named wheat")
-  expect refusal_of(wheat.replace("#", "x")).contains("field: may hold only")
-  expect refusal_of(wheat.replace("c0ffee00c0ffee00", "42")).contains("at least 16 characters")
-  expect refusal_of(wheat.replace("Birch Gold", "ALDER")).contains("names a variety twice")
-  expect refusal_of(wheat.replace("Birch Gold", `Birch\nGold`)).contains("on one line")
-  expect refusal_of(wheat.replace(`"field"`, `"blocks": 3, "field"`)).contains("room for only 2")
-  expect refusal_of(wheat.replace("harvested", "heading")).contains("names a stage twice")
-  expect refusal_of(wheat.replace("08-01T00", "05-31T22")).contains("begin together")
-  expect refusal_of(wheat.replace("rust", "leaf rust")).contains("letters, digits")
-  expect refusal_of(wheat.replace("rust", "vs-alder")).contains("vs-alder, which names a variety")
-  expect refusal_of(wheat.replace(`"field"`, `"sown": "0", "field"`)).contains("that was sown")
-  crowded = wheat.replace("medium", "short").replace(`"..."]`, `".."]`)
+  expect refusal_of(tiny, files: "").contains("at least one trial")
+  expect refusal_of(tiny, files: "trial.json trial.json").contains("two trials are named wheat")
+  expect refusal_of(tiny.replace("#", "x")).contains("field: may hold only")
+  expect refusal_of(tiny.replace("c0ffee00c0ffee00", "42")).contains("at least 16 characters")
+  expect refusal_of(tiny.replace("Birch Gold", "ALDER")).contains("names a variety twice")
+  expect refusal_of(tiny.replace("Birch Gold", `Birch\nGold`)).contains("on one line")
+  expect refusal_of(tiny.replace(`"field"`, `"blocks": 3, "field"`)).contains("room for only 2")
+  expect refusal_of(tiny.replace("harvested", "heading")).contains("names a stage twice")
+  expect refusal_of(tiny.replace("08-01T00", "05-31T22")).contains("begin together")
+  expect refusal_of(tiny.replace("rust", "leaf rust")).contains("letters, digits")
+  expect refusal_of(tiny.replace("rust", "vs-alder")).contains("vs-alder, which names a variety")
+  expect refusal_of(tiny.replace(`"field"`, `"sown": "0", "field"`)).contains("that was sown")
+  crowded = tiny.replace("medium", "short").replace(`"..."]`, `".."]`)
   expect refusal_of(crowded).contains("found no way to keep tall varieties from short ones")
 }
 
-fn second_site() -> Text { wheat.replace(`"wheat"`, `"north"`).replace("..#", "...") }
+fn second_site() -> Text { tiny.replace(`"wheat"`, `"north"`).replace("..#", "...") }
 
-fn sown_as(trial: Str, fingerprint: Str) -> Text {
+fn set_sown(trial: Str, fingerprint: Str) -> Text {
   trial.replace(`"field"`, "\"sown\": \"{fingerprint}\", \"field\"")
 }
 
 test "a trial that's copied for a second site needs a seed of its own" {
-  trial = each(second_site(), sown_as(second_site(), "5141187ab55c39e5"))
-  files = each("wheat.json trial.json", "trial.json wheat.json")
+  trial = each(second_site(), set_sown(second_site(), "5141187ab55c39e5"))
+  files = each("tiny.json trial.json", "trial.json tiny.json")
   expect refusal_of(trial, files).contains("same seed")
 }
 
 test "two trials that are already sown with one seed are served, with a warning" {
-  first = sown_as(wheat, "6bbca07f91196755")
-  second = sown_as(second_site(), "5141187ab55c39e5")
+  first = sown_tiny()
+  second = set_sown(second_site(), "5141187ab55c39e5")
   arguments = "{listening} first.json second.json"
   with_files([("first.json", first), ("second.json", second)], arguments: arguments, () => {
     since = checkpoint()
@@ -215,8 +220,7 @@ test "two trials that are already sown with one seed are served, with a warning"
 }
 
 test "a seed is measured in characters, and not in bytes" {
-  expect refusal_of(wheat.replace("c0ffee00c0ffee00", "éééééééé"))
-    .contains("at least 16 characters")
+  expect refusal_of(tiny.replace("c0ffee00c0ffee00", "éééééééé")).contains("at least 16 characters")
 }
 
 test "the server doesn't start without two long, different keys" {
@@ -226,7 +230,7 @@ test "the server doesn't start without two long, different keys" {
     ("MANAGER_KEY=a key with some spaces", "no spaces"),
     ("MANAGER_KEY={scorer_key}", "must differ"),
   ] {
-    expect refusal_of(wheat, keys: [both_keys[0], setting]).contains(reason)
+    expect refusal_of(tiny, keys: [both_keys[0], setting]).contains(reason)
   }
 }
 
@@ -235,12 +239,12 @@ test "a walk carries on after a crash, and after an edit to the calendar of a so
     request = "NEXT 1 wheat 1,2 forward {manager}"
     before = ask(request)
     kill()
-    sown = sown_as(wheat, "6bbca07f91196755")
+    sown = sown_tiny()
     write_file("trial.json", sown.replace("rust", "mildew"))
     since = checkpoint()
     start([])
     expect since.output()
-      .starts_with("trial wheat: blocks=2 plots=4 fingerprint=6bbca07f91196755\n")
+      .starts_with("trial wheat: blocks=2 plots=4 fingerprint={tiny_fingerprint}\n")
     expect ask(request) == before
     expect ask("{request} heading").contains(" due=height,mildew ")
   })
@@ -255,6 +259,7 @@ test "the server stops cleanly when it's told to" {
 }
 
 const example: Str = embed "../examples/wheat.json"
+const example_fingerprint = "8242c079b874316e"
 
 // The example, with other names for its two medium varieties.
 fn renamed(cedar: Str = "Cedar", damson: Str = "Damson") -> Text {
@@ -302,7 +307,7 @@ fn four_blocks(fingerprint: Str) -> Text { "blocks=4 plots=24 fingerprint={finge
 
 test "a trial of distinct varieties starts with no warning" {
   for (trial, fingerprint) in [
-    (renamed(), "8242c079b874316e"),
+    (renamed(), example_fingerprint),
     (renamed("KW 1-23", "KW 12-3"), "9b1770f8bd9c30c8"),
     (renamed("Мироновская", "Безостая"), "95bfacf2d2fb9cbe"),
     (renamed("Müller", "Muller"), "fa288da591faba4f"),
@@ -312,13 +317,13 @@ test "a trial of distinct varieties starts with no warning" {
 }
 
 test "a trial that was sown with a variety entered twice is served, with a warning" {
-  sown = sown_as(renamed("King's", "King’s"), "e0567e794f5ccab3")
+  sown = set_sown(renamed("King's", "King’s"), "e0567e794f5ccab3")
   expect warnings_of(sown, four_blocks("e0567e794f5ccab3")) is [line]
     and has_all(line, ["wheat", "King's", "King’s"])
 }
 
 test "sown doesn't excuse a wrong fingerprint, or names that differ only in case or encoding" {
-  expect refusal_of(sown_as(renamed("King's", "King’s"), "8242c079b874316e"))
+  expect refusal_of(set_sown(renamed("King's", "King’s"), example_fingerprint))
     .contains("that was sown")
   for trial in [
     renamed(damson: "CEDAR"),
@@ -327,7 +332,7 @@ test "sown doesn't excuse a wrong fingerprint, or names that differ only in case
     renamed("ŉ Koring", "ʼN KORING"),
     renamed("İpek", "I\u{307}pek"),
   ] {
-    expect refusal_of(sown_as(trial, "8242c079b874316e")).contains("names a variety twice")
+    expect refusal_of(set_sown(trial, example_fingerprint)).contains("names a variety twice")
   }
 }
 
@@ -339,7 +344,7 @@ test "a Turkish name that's entered again with other i's is refused, or warned o
   ] {
     trial = renamed(first, second)
     expect has_all(refusal_by_both(trial), [first, second, fingerprint])
-    expect warnings_of(sown_as(trial, fingerprint), four_blocks(fingerprint)) is [line]
+    expect warnings_of(set_sown(trial, fingerprint), four_blocks(fingerprint)) is [line]
       and has_all(line, [first, second])
   }
 }
@@ -412,10 +417,9 @@ test "a trial starts just if its two names mean two varieties" (first: Typing, o
   }
 }
 
-fn measuring(trial: Str, word: Str) -> Text { trial.replace(`"rust"`, "\"rust\", \"{word}\"") }
-
 test "part of a name is still sent to scorers, with one warning however many stages have it" {
-  trial = measuring(renamed("KWS Zyatt"), "vs-zyatt").replace("vigor", each("vigor", "vs-zyatt"))
+  trial = set_heading(renamed("KWS Zyatt"), ["height", "rust", "vs-zyatt"])
+    .replace("vigor", each("vigor", "vs-zyatt"))
   lines = warnings_of(trial, four_blocks("8ffefcdcf24f2d56"), () => {
     expect ask("NEXT 1 wheat start forward {scorer} heading")
       == "PLOT 1 plot=1,1 label=B1-001 stage=heading due=height,rust,vs-zyatt\n"
@@ -425,17 +429,23 @@ test "part of a name is still sent to scorers, with one warning however many sta
 }
 
 test "a name inside a longer word is warned of, and one that's set apart is still refused" {
-  expect warnings_of(measuring(example, "vsalder"), four_blocks("8242c079b874316e")) is [line]
-    and has_all(line, ["wheat", "vsalder", "Alder"])
-  expect refusal_of(measuring(example, "vsAlder")).contains("vsAlder, which names a variety")
+  expect warnings_of(
+    set_heading(example, ["height", "rust", "vsalder"]),
+    four_blocks(example_fingerprint),
+  ) is [line] and has_all(line, ["wheat", "vsalder", "Alder"])
+  expect refusal_of(set_heading(example, ["height", "rust", "vsAlder"]))
+    .contains("vsAlder, which names a variety")
 }
 
 test "a number of four digits is warned of, and a part of three letters isn't" {
-  expect warnings_of(measuring(renamed("4711"), "vs-4711"), four_blocks("0e9604c54738f149"))
-      is [line]
-    and has_all(line, ["wheat", "vs-4711", "name 4711"])
-  expect warnings_of(measuring(renamed("Red Fife"), "red-leaf"), four_blocks("a3421aa4cc3b019b"))
-    == []
+  expect warnings_of(
+    set_heading(renamed("4711"), ["height", "rust", "vs-4711"]),
+    four_blocks("0e9604c54738f149"),
+  ) is [line] and has_all(line, ["wheat", "vs-4711", "name 4711"])
+  expect warnings_of(
+    set_heading(renamed("Red Fife"), ["height", "rust", "red-leaf"]),
+    four_blocks("a3421aa4cc3b019b"),
+  ) == []
 }
 
 test "a variety that's alone in its height is served, with a warning" {
@@ -472,17 +482,21 @@ test "without scores, the results are the sowing plan" {
 }
 
 test "the columns go by when stages begin, and a measurement that's listed twice has one" {
-  trial = measuring(example, "height").replace("2027-03-15", "2027-06-15")
+  trial = set_heading(example, ["height", "rust", "height"]).replace("2027-03-15", "2027-06-15")
   expect command_on(trial).stdout
     .starts_with("label,block,row,column,variety,heading.height,heading.rust,tillering.vigor\n")
 }
 
 test "the results refuse and warn of a trial as the server does" {
-  for trial in [renamed("King's", "King’s"), measuring(example, "vsAlder"), sown_as(example, "0")] {
+  for trial in [
+    renamed("King's", "King’s"),
+    set_heading(example, ["height", "rust", "vsAlder"]),
+    set_sown(example, "0"),
+  ] {
     expect command_on(trial) == scenarios.CommandResult { exit_code: 2, stderr: refusal_of(trial) }
   }
 
-  warned = command_on(measuring(example, "vsalder"))
+  warned = command_on(set_heading(example, ["height", "rust", "vsalder"]))
   expect warned.exit_code == 0 and warned.stdout.starts_with("label,")
   expect warned.stderr.lines() is [line] and has_all(line, ["wheat", "vsalder", "Alder"])
 }
@@ -500,7 +514,7 @@ test "the results take one trial, and no address" {
   expect ended.exit_code == 2 and ended.stdout == ""
 }
 
-fn sown_example() -> Text { sown_as(example, "8242c079b874316e") }
+fn sown_example() -> Text { set_sown(example, example_fingerprint) }
 
 fn with_scores(scene: fn(), trial: Str = sown_example()) { with_server(scene, trial, recording) }
 
@@ -665,12 +679,12 @@ test "another layout can't take a name that has scores, and leaves them alone un
   with_some_scores(() => {
     before = result_lines()
     send_sigterm()
-    resown = sown_as(another_layout(), "31ccdd84e0eeb024")
+    resown = set_sown(another_layout(), "31ccdd84e0eeb024")
     for trial in [resown, another_layout()] {
       write_file("trial.json", trial)
       for ended in [run_command("{recording} trial.json"), run_command(printing)] {
         expect ended.exit_code == 2 and not ended.stdout.contains("label")
-        expect has_all(ended.stderr, ["wheat", "8242c079b874316e"])
+        expect has_all(ended.stderr, ["wheat", example_fingerprint])
       }
     }
 
@@ -686,7 +700,7 @@ test "another layout can't take a name that has scores, and leaves them alone un
 test "a name with no scores is free for another layout" {
   with_scores(() => {
     expect ask("SCORE 1 wheat 1,1 {scorer} heading rust 2 8") == "CONFLICT 1 revision=0 value=\n"
-    restart_with(sown_as(another_layout(), "31ccdd84e0eeb024"))
+    restart_with(set_sown(another_layout(), "31ccdd84e0eeb024"))
     expect ask("SCORE 2 wheat 1,1 {scorer} heading rust 1 8") == "SAVED 2\n"
   })
 }
@@ -745,11 +759,10 @@ test "MISSED with several faults is told of the first, in a fixed order" {
   })
 }
 
-// It's quick to lay out, which suits a test that starts the server many times.
-fn small_trial() -> Text { sown_as(wheat, "6bbca07f91196755") }
+fn sown_tiny() -> Text { set_sown(tiny, tiny_fingerprint) }
 
 test "of handhelds that score one plot at once, one is saved and the others are told its value" {
-  with_scores(trial: small_trial(), () => {
+  with_scores(trial: sown_tiny(), () => {
     for number in 0..4 { udp_connect_to("handheld-{number}", 8090) }
 
     replies = simulate(only: [], () => tasks.map_index(4, number => {
@@ -777,7 +790,7 @@ fn standing_revision(plot: Str) -> Int {
 }
 
 test "whatever fails, an acknowledged score stands, and sending one again saves it" {
-  with_scores(trial: small_trial(), () => {
+  with_scores(trial: sown_tiny(), () => {
     expect ask(rust_score("1,1", 1)) == "SAVED 1\n"
 
     // Each datagram has its own handheld, so that a late reply isn't taken for the next one's.
@@ -848,7 +861,7 @@ test "a server that restarts on a full disk keeps its scores, and saves again on
 // Leaves the log as a server does that's killed between writing revision 1 and syncing it.
 fn write_without_sync() {
   cell = score.Cell {
-    trial: score.TrialId { name: "wheat", fingerprint: "8242c079b874316e" },
+    trial: score.TrialId { name: "wheat", fingerprint: example_fingerprint },
     assessment: calendar.Assessment { stage: "heading", measurement: "rust" },
     plot: field.Plot { row: 1, column: 1 },
   }
@@ -877,7 +890,7 @@ test "a score that was never synced isn't acknowledged until the disk has room t
   })
 }
 
-// The four plots of `wheat` in walking order, and what a handheld may send for them.
+// The four plots of the tiny trial in walking order, and what a handheld may send for them.
 table Spot | plot: Str | label: Str {
   first    | "1,1"     | "B1-001"
   second   | "1,2"     | "B1-002"
@@ -897,7 +910,8 @@ type SmallRevision = Int where 1 <= it <= 3
 type Event = sent(Spot, Trait, SmallRevision, Written) | filled(Spot) | crashed | stopped
 type Season = List<Event> where it.size <= 20
 
-// A plain model of the ticket's rules. It lists the values that were saved, oldest first.
+// A plain model of README.md's rules for SCORE, MISSED and the results, which shares no code with
+// the server. It lists the values that were saved, oldest first.
 type Paper { values: Map<(Spot, Trait), List<Text>> = Map() }
 
 fn Paper.saved(self, spot: Spot, kind: Trait) -> List<Text> { @values.get((spot, kind)) else [] }
@@ -962,7 +976,7 @@ fn play(season: Season) -> Paper {
 }
 
 test "replies, missed plots and results agree with scores kept on paper" (season: Season) {
-  with_scores(trial: small_trial(), () => {
+  with_scores(trial: sown_tiny(), () => {
     paper = play(season)
     paper.check_walk("forward", Spot.all)
     paper.check_walk("backward", Spot.all.reversed())
@@ -1051,7 +1065,7 @@ test "after a clean stop, a log that loses its end gives every score or exit cod
   loss: Loss,
   is_run_again: Bool,
 ) {
-  with_scores(trial: small_trial(), () => {
+  with_scores(trial: sown_tiny(), () => {
     paper = play(season)
     send_sigterm()
     if is_run_again {
@@ -1178,7 +1192,7 @@ test "a folder is damaged if its log is gone, or is another that's as long" {
 }
 
 test "a tally that's cut short isn't taken for a smaller one, or for none" {
-  with_scores(trial: small_trial(), () => {
+  with_scores(trial: sown_tiny(), () => {
     score_three_and_stop()
     whole = bytes_of(tally_file)
     for size in 0..whole.trim_end().size {
@@ -1207,7 +1221,7 @@ test "a stop that can't be tallied is exit code 1, and leaves the folder sound" 
 }
 
 test "whatever failed while scores were saved, a clean stop leaves a sound folder" {
-  with_scores(trial: small_trial(), () => {
+  with_scores(trial: sown_tiny(), () => {
     for number in 1..=2 { udp_connect_to("handheld-{number}", 8090) }
 
     simulate(() => for number in 1..=2 { _ = ask(rust_score("1,1", number), "handheld-{number}") })
@@ -1219,7 +1233,7 @@ test "whatever failed while scores were saved, a clean stop leaves a sound folde
 }
 
 test "whatever fails as the server stops and starts, the folder isn't damaged" {
-  with_scores(trial: small_trial(), () => {
+  with_scores(trial: sown_tiny(), () => {
     expect ask(rust_score("1,1", 1)) == "SAVED 1\n"
     send_sigterm()
     start([])
@@ -1236,18 +1250,25 @@ test "whatever fails as the server stops and starts, the folder isn't damaged" {
   })
 }
 
-const three_notes = `
-  {"row": 4, "column": 3, "text": "Grêle on 3 June; about 20% flattened"},
-  {"row": 1, "column": 1, "text": "Wet corner"},
-  {"row": 1, "column": 2, "text": "Drill blocked, skip the first metre"}
-  `
-
-fn noted(notes: Str = three_notes, trial: Str = sown_example()) -> Text {
-  trial.replace(`"field"`, "\"notes\": [{notes}], \"field\"")
+fn three_notes(on_first_plot: Text = "Wet corner") -> List<(Text, Text)> {
+  [
+    ("4,3", "Grêle on 3 June; about 20% flattened"),
+    ("1,1", on_first_plot),
+    ("1,2", "Drill blocked, skip the first metre"),
+  ]
 }
 
-fn note_for(plot: Str, text: Str) -> Text {
-  "\{\"row\": {plot.replace(",", `, "column": `)}, \"text\": \"{text}\"}"
+fn annotated_example(on_first_plot: Text = "Wet corner") -> Text {
+  add_notes(sown_example(), three_notes(on_first_plot))
+}
+
+// Each note is a plot, written as in a request, and a text, written as in JSON.
+fn add_notes(trial: Str, notes: [(Text, Text)]) -> Text {
+  listed = notes.map(((plot, text)) => {
+    "\{\"row\": {plot.replace(",", `, "column": `)}, \"text\": \"{text}\"}"
+  })
+
+  trial.replace(`"field"`, "\"notes\": [{listed.join(", ")}], \"field\"")
 }
 
 // Returns what the server and --results both say when they refuse the trial.
@@ -1258,14 +1279,14 @@ fn refusal_by_both(trial: Str) -> Text {
 }
 
 test "a trial with notes keeps its fingerprint, and starts with no warning" {
-  expect warnings_of(noted(), four_blocks("8242c079b874316e")) == []
+  expect warnings_of(annotated_example(), four_blocks(example_fingerprint)) == []
 }
 
 test "the results are the same with notes, with an empty list of them and with none" {
   with_some_scores(() => {
     before = run_command(printing)
     expect before.stdout.lines()[2] == "B1-002,1,1,2,Fir,,NA,"
-    for trial in [noted(), noted(""), sown_example()] {
+    for trial in [annotated_example(), add_notes(sown_example(), []), sown_example()] {
       restart_with(trial)
       expect run_command(printing) == before
     }
@@ -1274,36 +1295,29 @@ test "the results are the same with notes, with an empty list of them and with n
 
 test "a note's text is refused unless it's one short line with no double quote" {
   text = each("é".repeat(50) + "x", "", "Wet corner ", `A 6\" gap`, `Wet\ncorner`, `Wet\tcorner`)
-  expect refusal_by_both(noted().replace("Wet corner", text)).contains("must be 1 to 100 bytes")
+  expect refusal_by_both(annotated_example(text)).contains("must be 1 to 100 bytes")
 }
 
 test "a note is refused, with its plot, if that isn't planted or already has one" {
   for plot in ["1,5", "2,4", "9,9", "0,0", "-1,2", "1,9223372036854775807", "1,2"] {
     fault = if plot == "1,2" { "has more than one note" } else { "has a note, but isn't planted" }
-    expect refusal_by_both(noted("{three_notes}, {note_for(plot, "Rabbits")}"))
+    expect refusal_by_both(add_notes(sown_example(), three_notes() + [(plot, "Rabbits")]))
       .contains("\"wheat\": the plot {plot} {fault}")
   }
 }
 
 test "a note that names a variety is refused, wherever that grows and whether or not it's sown" {
   text = each("Resown with spare Cedar seed", "Lodged onto elm-7")
-  trial = noted(trial: each(sown_example(), Text(example))).replace("Wet corner", text)
+  trial = add_notes(each(sown_example(), Text(example)), three_notes(text))
   expect has_all(refusal_by_both(trial), ["wheat", text, "names a variety", "1,1"])
-}
-
-// The scores are given before the trial has any notes.
-fn with_notes(scene: fn()) {
-  with_some_scores(() => {
-    restart_with(noted())
-    scene()
-  })
 }
 
 const wet = `note="Wet corner"`
 const drill = `note="Drill blocked, skip the first metre"`
 
 test "a plot's note comes after what's due, and before a manager's variety" {
-  with_notes(() => {
+  with_some_scores(() => {
+    restart_with(annotated_example())
     expect ask("NEXT 1 wheat start forward {scorer} heading")
       == "PLOT 1 plot=1,1 label=B1-001 stage=heading due=height,rust {wet}\n"
     second = "PLOT 2 plot=1,2 label=B1-002 stage=heading due=height,rust {drill}"
@@ -1315,13 +1329,14 @@ test "a plot's note comes after what's due, and before a manager's variety" {
 }
 
 test "a note is shown going backward, with nothing due, and before the first stage" {
-  with_notes(() => {
+  with_some_scores(() => {
+    restart_with(annotated_example())
     expect ask("NEXT 4 wheat start backward {scorer} harvested")
       == "PLOT 4 plot=4,3 label=B4-024 stage=harvested due= note=\"Grêle on 3 June; about 20% flattened\"\n"
     expect ask("NEXT 5 wheat 3,5 backward {scorer} harvested")
       == "PLOT 5 plot=3,4 label=B3-015 stage=harvested due=\n"
 
-    for trial in [noted(), noted().cut_text(",\n  \"stages\"").0 + "}"] {
+    for trial in [annotated_example(), annotated_example().cut_text(",\n  \"stages\"").0 + "}"] {
       restart_with(trial)
       expect ask("NEXT 6 wheat start forward {scorer}")
         == "PLOT 6 plot=1,1 label=B1-001 stage= due= {wet}\n"
@@ -1330,7 +1345,8 @@ test "a note is shown going backward, with nothing due, and before the first sta
 }
 
 test "MISSED shows a note, but neither stops nor passes over a plot for one" {
-  with_notes(() => {
+  with_some_scores(() => {
+    restart_with(annotated_example())
     expect ask("MISSED 7 wheat start forward {scorer} heading")
       == "PLOT 7 plot=1,2 label=B1-002 stage=heading due=rust {drill}\n"
     expect ask("MISSED 7 wheat 1,3 backward {manager} heading")
@@ -1342,11 +1358,12 @@ test "MISSED shows a note, but neither stops nor passes over a plot for one" {
 }
 
 test "a note that's moved is shown at its new plot alone, and moves no variety or score" {
-  with_notes(() => {
+  with_some_scores(() => {
+    restart_with(annotated_example())
     before = result_lines()
     since = checkpoint()
-    restart_with(noted().replace(`"column": 1,`, `"column": 3,`))
-    expect since.output().starts_with("trial wheat: {four_blocks("8242c079b874316e")}\n")
+    restart_with(annotated_example().replace(`"column": 1,`, `"column": 3,`))
+    expect since.output().starts_with("trial wheat: {four_blocks(example_fingerprint)}\n")
     expect ask("NEXT 10 wheat start forward {manager} heading")
       == "PLOT 10 plot=1,1 label=B1-001 stage=heading due=height,rust variety=Cedar\n"
     expect ask("NEXT 11 wheat 1,2 forward {manager} heading")
@@ -1357,15 +1374,15 @@ test "a note that's moved is shown at its new plot alone, and moves no variety o
 
 test "a note's text is sent whole, as it was written" {
   text = each("é".repeat(50), "Gre\u{302}le", `N\S  edge, due=6”`)
-  with_scores(trial: noted().replace(`"Wet corner"`, json.encode(text)), () => {
+  with_scores(trial: annotated_example().replace(`"Wet corner"`, json.encode(text)), () => {
     expect ask("NEXT 1 wheat start forward {scorer}")
       == "PLOT 1 plot=1,1 label=B1-001 stage= due= note=\"{text}\"\n"
   })
 }
 
 test "a note with part of a variety's name is still sent to scorers, with a warning" {
-  trial = noted().replace("Wet corner", "Birch leaves")
-  lines = warnings_of(trial, four_blocks("8242c079b874316e"), () => {
+  trial = annotated_example("Birch leaves")
+  lines = warnings_of(trial, four_blocks(example_fingerprint), () => {
     expect ask("NEXT 1 wheat start forward {scorer}")
       == "PLOT 1 plot=1,1 label=B1-001 stage= due= note=\"Birch leaves\"\n"
   })
@@ -1373,13 +1390,11 @@ test "a note with part of a variety's name is still sent to scorers, with a warn
   expect lines is [line] and has_all(line, ["wheat", "note for 1,1", "Birch Gold"])
 }
 
-fn with_note(text: Str, trial: Str) -> Text { noted(note_for("1,1", text), trial) }
-
-const numbered: Text = four_blocks("4f4ad5ddfadeb06e")
+const numbered_layout: Text = four_blocks("4f4ad5ddfadeb06e")
 
 test "a note with a numbered variety's name is still sent to scorers, with a warning" {
   text = each("Resown with spare 19-104 seed", "Spare 19/104", "Spare 19 - 104", "Spare 19104")
-  lines = warnings_of(with_note(text, renamed("19-104")), numbered, () => {
+  lines = warnings_of(add_notes(renamed("19-104"), [("1,1", text)]), numbered_layout, () => {
     expect ask("NEXT 1 wheat start forward {scorer} heading")
       == "PLOT 1 plot=1,1 label=B1-001 stage=heading due=height,rust note=\"{text}\"\n"
   })
@@ -1388,8 +1403,10 @@ test "a note with a numbered variety's name is still sent to scorers, with a war
 }
 
 test "a measurement with a numbered variety's name is warned of" {
-  expect warnings_of(measuring(renamed("19-104"), "vs-19-104"), numbered) is [line]
-    and has_all(line, ["vs-19-104", "name 19-104"])
+  expect warnings_of(
+    set_heading(renamed("19-104"), ["height", "rust", "vs-19-104"]),
+    numbered_layout,
+  ) is [line] and has_all(line, ["vs-19-104", "name 19-104"])
 }
 
 test "a number is warned of however it's parted, unless it's short, partial or parted by words" {
@@ -1399,7 +1416,7 @@ test "a number is warned of however it's parted, unless it's short, partial or p
     ("19104", "Spare 19-104", 1),
     ("1-23", "Spare 1-23", 0),
   ] {
-    ended = command_on(with_note(text, renamed(variety)))
+    ended = command_on(add_notes(renamed(variety), [("1,1", text)]))
     expect ended.exit_code == 0 and ended.stderr.lines().size == count
   }
 }
@@ -1407,15 +1424,15 @@ test "a number is warned of however it's parted, unless it's short, partial or p
 test "the refusal of a plainly repeated variety gives both spellings, and no fingerprint" {
   again = each("CEDAR", "Cedar")
   trial = renamed(damson: again)
-  message = refusal_by_both(each(copy trial, sown_as(trial, "8242c079b874316e")))
+  message = refusal_by_both(each(copy trial, set_sown(trial, example_fingerprint)))
   expect message.contains("Cedar and {again}") and not message.contains("sown")
 }
 
 test "the refusal of a note or a measurement gives the variety that it names" {
-  expect has_all(refusal_by_both(with_note("Scored as a no show", renamed("Asano"))), [
+  expect has_all(refusal_by_both(add_notes(renamed("Asano"), [("1,1", "Scored as a no show")])), [
     "Asano", "1,1",
   ])
-  expect has_all(refusal_by_both(measuring(example, "vs-birch-gold")), [
+  expect has_all(refusal_by_both(set_heading(example, ["height", "rust", "vs-birch-gold"])), [
     "vs-birch-gold", "Birch Gold",
   ])
 }
@@ -1438,7 +1455,7 @@ fn trial_with(echo: Echo, names: [Text]) -> Text {
     :entry | :respelled_entry => trial
     :stage => trial.replace(`"field"`, stages.replace(`"s"`, `"vsBleDOr"`))
     :measurement => trial.replace(`"field"`, stages.replace(`"m"`, `"bledor"`))
-    :note => with_note("Spare ble dor", trial)
+    :note => add_notes(trial, [("1,1", "Spare ble dor")])
   }
 }
 
@@ -1457,12 +1474,13 @@ test "whatever gets a trial refused for a variety, the message has it as entered
   expect names.all(name => name.starts_with("Other") or ended.stderr.contains(name))
 }
 
-fn heading_with(measurements: [Text], trial: Str) -> Text {
+// Replaces the measurements of the stage `heading`, in the example or the tiny trial.
+fn set_heading(trial: Str, measurements: [Text]) -> Text {
   trial.replace(`["height", "rust"]`, json.encode(copy measurements))
 }
 
 test "a measurement that a stage lists twice is due once, where it first appears" {
-  with_scores(trial: heading_with(["rust", "height", "rust"], sown_example()), () => {
+  with_scores(trial: set_heading(sown_example(), ["rust", "height", "rust"]), () => {
     first = "plot=1,1 label=B1-001 stage=heading"
     for verb in ["NEXT", "MISSED"] {
       expect ask("{verb} 1 wheat start forward {scorer} heading")
@@ -1478,7 +1496,7 @@ test "a measurement that a stage lists twice is due once, where it first appears
 type Listing = List<Trait> where it.size <= 6
 
 test "what's due is one score for each column of the results, in their order" (listing: Listing) {
-  with_scores(trial: heading_with(listing.map(kind => Text(kind.name)), small_trial()), () => {
+  with_scores(trial: set_heading(sown_tiny(), listing.map(kind => Text(kind.name))), () => {
     columns =
       result_lines()[0].split(',').list()[5..].map(name => Text(name.trim_prefix("heading.")))
     expect Set.of(columns) == Set.of(listing.map(kind => Text(kind.name)))
