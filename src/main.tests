@@ -6,78 +6,29 @@ import tasks
 import time
 import unicode
 import server/scenarios {
-  checkpoint, count_writes_containing, kill, power_loss, read_file_bytes, remove_file,
-  set_disk_fault, start, wait_for, write_file, move_clock, run_command, send_sigterm,
-  udp_connect_to, write_bytes,
+  checkpoint, count_writes_containing, kill, move_clock, power_loss, read_file_bytes, remove_file,
+  run_command, send_sigterm, set_disk_fault, start, udp_connect_to, wait_for, write_bytes,
+  write_file,
 }
 import server/wal
 import ./calendar
 import ./design { Entries, Entry, Variety }
 import ./field
+import ./scenes/harness {
+  ask, both_keys, command_on, has_all, listening, manager, manager_key, printing, recording,
+  refusal_by_both, refusal_of, restart_with, result_lines, scorer, scorer_key, start_and_connect,
+  warnings_of, with_files, with_scores, with_server,
+}
+import ./scenes/sample_scores {
+  rust_score, score_and_correct, score_and_crash, score_heights, standing_revision,
+  with_some_scores,
+}
+import ./scenes/trial_files {
+  add_notes, annotated_example, another_layout, example, example_fingerprint, four_blocks, renamed,
+  set_heading, set_sown, sown_example, sown_tiny, three_notes, tiny, tiny_fingerprint,
+}
 
 with scenarios
-
-// It has only four plots, so it's quick to lay out, which suits a test that starts the server many
-// times. It has the example's name, so that the same requests suit both.
-const tiny = `
-  {
-    "name": "wheat",
-    "seed": "c0ffee00c0ffee00",
-    "entries": [{"name": "Alder", "height": "tall"}, {"name": "Birch Gold", "height": "medium"}],
-    "field": ["..#", "..."],
-    "stages": [
-      {"name": "heading", "from": "2100-06-01T00:00:00+02:00", "measurements": ["height", "rust"]},
-      {"name": "harvested", "from": "2100-08-01T00:00:00Z"}
-    ]
-  }
-  `
-
-const tiny_fingerprint = "6bbca07f91196755"
-
-const scorer_key = "scorer-key-123456"
-const manager_key = "manager-key-123456"
-const scorer: Text = "scorer {scorer_key}"
-const manager: Text = "manager {manager_key}"
-const both_keys: List<Text> = ["SCORER_KEY={scorer_key}", "MANAGER_KEY={manager_key}"]
-
-const listening = "--listen 127.0.0.1:8090"
-const recording: Text = "{listening} --scores scores"
-
-// Nothing has been started when the scene begins. `start([])` gives the server these arguments.
-fn with_files(files: [(Str, [u8])], scene: fn(), arguments: Str = "", keys: [Text] = both_keys) {
-  settings = keys.map(key => key[..]) + arguments.words().list()
-  scenarios.run(main, autostart: false, settings: settings, files: files, scene)
-}
-
-fn start_and_connect() {
-  start([])
-  udp_connect_to("handheld", 8090)
-}
-
-// The trial is in trial.json.
-fn with_server(scene: fn(), trial: Str = tiny, options: Str = listening) {
-  with_files([("trial.json", trial)], arguments: "{options} trial.json", () => {
-    start_and_connect()
-    scene()
-  })
-}
-
-fn ask(request: Str, handheld: Str = "handheld") -> Text {
-  write_bytes(handheld, request, 1s).bytes().utf8_lossy()
-}
-
-// Returns what the server says when it refuses to start. The trial is in trial.json, beside
-// tiny.json.
-fn refusal_of(trial: Str, files: Str = "trial.json", keys: [Text] = both_keys) -> Text {
-  var message = ""
-  with_files([("trial.json", trial), ("tiny.json", tiny)], keys: keys, () => {
-    ended = run_command("{listening} {files}")
-    expect ended.exit_code == 2
-    message = ended.stderr
-  })
-
-  message
-}
 
 test "a scorer is told the next plot and its label, and when the walk is over" {
   with_server(() => {
@@ -194,10 +145,6 @@ test "the server doesn't start without sound trials" {
 
 fn second_site() -> Text { tiny.replace(`"wheat"`, `"north"`).replace("..#", "...") }
 
-fn set_sown(trial: Str, fingerprint: Str) -> Text {
-  trial.replace(`"field"`, "\"sown\": \"{fingerprint}\", \"field\"")
-}
-
 test "a trial that's copied for a second site needs a seed of its own" {
   trial = each(second_site(), set_sown(second_site(), "5141187ab55c39e5"))
   files = each("tiny.json trial.json", "trial.json tiny.json")
@@ -258,16 +205,6 @@ test "the server stops cleanly when it's told to" {
   })
 }
 
-const example: Str = embed "../examples/wheat.json"
-const example_fingerprint = "8242c079b874316e"
-
-// The example, with other names for its two medium varieties.
-fn renamed(cedar: Str = "Cedar", damson: Str = "Damson") -> Text {
-  example.replace("Cedar", cedar).replace("Damson", damson)
-}
-
-fn has_all(line: Str, texts: [Str]) -> Bool { texts.all(text => line.contains(text)) }
-
 test "a variety that's entered under two spellings is refused, with the fingerprint for sown" {
   expect has_all(refusal_of(renamed("King's", "King’s")), [
     "wheat", "King's", "King’s", "e0567e794f5ccab3",
@@ -286,24 +223,6 @@ test "spaces, punctuation and invisible characters don't make a second variety" 
 
   expect has_all(refusal_of(renamed("KW 1-23", "KW 1/23")), ["KW 1-23", "KW 1/23"])
 }
-
-fn ask_nothing() {}
-
-// Starts the server on a copy of the example, and returns the lines that it logs.
-fn warnings_of(trial: Str, printed: Str, scene: fn() = ask_nothing) -> List<Text> {
-  var lines = List<Text>()
-  with_files([("trial.json", trial)], arguments: "{listening} trial.json", () => {
-    since = checkpoint()
-    start_and_connect()
-    expect since.output() == "trial wheat: {printed}\nlistening on 127.0.0.1:8090\n"
-    lines = since.log_lines()
-    scene()
-  })
-
-  lines
-}
-
-fn four_blocks(fingerprint: Str) -> Text { "blocks=4 plots=24 fingerprint={fingerprint}" }
 
 test "a trial of distinct varieties starts with no warning" {
   for (trial, fingerprint) in [
@@ -465,13 +384,6 @@ test "with one variety of each height, each gets a warning" {
     and has_all(tall, ["wheat", "Alder", "tall"])
 }
 
-// Runs a command with no keys set. The trial is in trial.json.
-fn command_on(trial: Str, arguments: Str = "--results trial.json") -> scenarios.CommandResult {
-  var ended = scenarios.CommandResult {}
-  with_files([("trial.json", trial)], keys: [], () => { ended = run_command(arguments) })
-  ended
-}
-
 test "without scores, the results are the sowing plan" {
   ended = command_on(renamed(`Cedar, \"Red\"`))
   lines = ended.stdout.lines()
@@ -512,20 +424,6 @@ test "the results take one trial, and no address" {
     ),
   )
   expect ended.exit_code == 2 and ended.stdout == ""
-}
-
-fn sown_example() -> Text { set_sown(example, example_fingerprint) }
-
-fn with_scores(scene: fn(), trial: Str = sown_example()) { with_server(scene, trial, recording) }
-
-fn score_and_correct() {
-  first = "SCORE 1 wheat 1,1 {scorer} heading rust 1 3"
-  expect ask(first) == "SAVED 1\n"
-  expect ask(first) == "SAVED 1\n"
-  expect ask("SCORE 2 wheat 1,1 {scorer} heading rust 1 5") == "CONFLICT 2 revision=1 value=3\n"
-  expect ask("SCORE 3 wheat 1,1 {scorer} heading rust 2 4") == "SAVED 3\n"
-  expect ask(first) == "CONFLICT 1 revision=2 value=4\n"
-  expect ask("SCORE 4 wheat 1,2 {scorer} heading rust 2 4") == "CONFLICT 4 revision=0 value=\n"
 }
 
 test "a score is saved once, and replaced only by its next revision" {
@@ -582,14 +480,6 @@ test "scores are recorded only with a folder, and for a trial that's sown" {
   })
 }
 
-fn score_and_crash() {
-  expect ask("SCORE 13 wheat 4,3 {scorer} tillering vigor 1 -0.5") == "SAVED 13\n"
-  kill()
-  start([])
-  expect ask("SCORE 14 wheat 4,3 {scorer} tillering vigor 1 7")
-    == "CONFLICT 14 revision=1 value=-0.5\n"
-}
-
 test "a score outlasts a crash" { with_scores(score_and_crash) }
 
 test "a second server on the folder, or a folder that can't be read, is exit code 1" {
@@ -599,34 +489,6 @@ test "a second server on the folder, or a folder that can't be read, is exit cod
     expect ended.exit_code == 1 and ended.stderr.contains(folder)
     score_and_correct()
   })
-}
-
-fn score_heights() {
-  expect ask("SCORE 5 wheat 1,1 {scorer} heading height 1 92.50") == "SAVED 5\n"
-  expect ask("SCORE 6 wheat 1,2 {scorer} heading height 1 NA") == "SAVED 6\n"
-}
-
-fn with_some_scores(scene: fn()) {
-  with_scores(() => {
-    score_and_correct()
-    score_heights()
-    score_and_crash()
-    scene()
-  })
-}
-
-const printing = "SCORER_KEY= MANAGER_KEY= --results --scores scores trial.json"
-
-fn result_lines() -> List<Text> {
-  ended = run_command(printing)
-  expect ended.exit_code == 0
-  ended.stdout.lines().map(line => Text(line))
-}
-
-fn restart_with(trial: Str) {
-  send_sigterm()
-  write_file("trial.json", trial)
-  start([])
 }
 
 test "the results have each standing score beside its variety, while the server runs" {
@@ -669,10 +531,6 @@ test "columns that are no longer listed go in the byte order of their whole head
       "B1-001,1,1,1,Cedar,,,,9,92.50,4",
     ]
   })
-}
-
-fn another_layout() -> Text {
-  example.replace(`"Birch Gold", "height": "tall"`, `"Birch Gold", "height": "medium"`)
 }
 
 test "another layout can't take a name that has scores, and leaves them alone under a new name" {
@@ -759,8 +617,6 @@ test "MISSED with several faults is told of the first, in a fixed order" {
   })
 }
 
-fn sown_tiny() -> Text { set_sown(tiny, tiny_fingerprint) }
-
 test "of handhelds that score one plot at once, one is saved and the others are told its value" {
   with_scores(trial: sown_tiny(), () => {
     for number in 0..4 { udp_connect_to("handheld-{number}", 8090) }
@@ -775,18 +631,6 @@ test "of handhelds that score one plot at once, one is saved and the others are 
       expect reply == if number == winner { "SAVED {number}\n" } else { lost }
     }
   })
-}
-
-// Each revision's value is its own number.
-fn rust_score(plot: Str, revision: Int) -> Text {
-  "SCORE 1 wheat {plot} {scorer} heading rust {revision} {revision}"
-}
-
-fn standing_revision(plot: Str) -> Int {
-  reply = ask(rust_score(plot, 99))
-  if reply == "CONFLICT 1 revision=0 value=\n" { return 0 }
-  [1, 2, 3].first_where(revision => reply == "CONFLICT 1 revision={revision} value={revision}\n")
-    else panic("the reply was {reply}")
 }
 
 test "whatever fails, an acknowledged score stands, and sending one again saves it" {
@@ -1250,34 +1094,6 @@ test "whatever fails as the server stops and starts, the folder isn't damaged" {
   })
 }
 
-fn three_notes(on_first_plot: Text = "Wet corner") -> List<(Text, Text)> {
-  [
-    ("4,3", "Grêle on 3 June; about 20% flattened"),
-    ("1,1", on_first_plot),
-    ("1,2", "Drill blocked, skip the first metre"),
-  ]
-}
-
-fn annotated_example(on_first_plot: Text = "Wet corner") -> Text {
-  add_notes(sown_example(), three_notes(on_first_plot))
-}
-
-// Each note is a plot, written as in a request, and a text, written as in JSON.
-fn add_notes(trial: Str, notes: [(Text, Text)]) -> Text {
-  listed = notes.map(((plot, text)) => {
-    "\{\"row\": {plot.replace(",", `, "column": `)}, \"text\": \"{text}\"}"
-  })
-
-  trial.replace(`"field"`, "\"notes\": [{listed.join(", ")}], \"field\"")
-}
-
-// Returns what the server and --results both say when they refuse the trial.
-fn refusal_by_both(trial: Str) -> Text {
-  message = refusal_of(trial)
-  expect command_on(trial) == scenarios.CommandResult { exit_code: 2, stderr: message }
-  message
-}
-
 test "a trial with notes keeps its fingerprint, and starts with no warning" {
   expect warnings_of(annotated_example(), four_blocks(example_fingerprint)) == []
 }
@@ -1472,11 +1288,6 @@ test "whatever gets a trial refused for a variety, the message has it as entered
   ended = command_on(trial_with(echo, names))
   expect ended.exit_code == 2 and not ended.stderr.contains("Other")
   expect names.all(name => name.starts_with("Other") or ended.stderr.contains(name))
-}
-
-// Replaces the measurements of the stage `heading`, in the example or the tiny trial.
-fn set_heading(trial: Str, measurements: [Text]) -> Text {
-  trial.replace(`["height", "rust"]`, json.encode(copy measurements))
 }
 
 test "a measurement that a stage lists twice is due once, where it first appears" {
