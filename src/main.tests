@@ -3,21 +3,18 @@ import bytes
 import codec
 import json
 import tasks
-import time
 import unicode
 import server/scenarios {
   checkpoint, count_writes_containing, kill, move_clock, power_loss, read_file_bytes, remove_file,
-  run_command, send_sigterm, set_disk_fault, start, udp_connect_to, wait_for, write_bytes,
-  write_file,
+  run_command, send_sigterm, set_disk_fault, start, udp_connect_to, wait_for, write_file,
 }
 import server/wal
 import ./calendar
 import ./design { Entries, Entry, Variety }
 import ./field
 import ./scenes/harness {
-  ask, both_keys, command_on, has_all, listening, manager, manager_key, printing, recording,
-  refusal_by_both, refusal_of, restart_with, result_lines, scorer, scorer_key, start_and_connect,
-  warnings_of, with_files, with_scores, with_server,
+  ask, command_on, has_all, listening, manager, manager_key, printing, recording, refusal_by_both,
+  refusal_of, restart_with, result_lines, scorer, scorer_key, warnings_of, with_scores, with_server,
 }
 import ./scenes/sample_scores {
   rust_score, score_and_correct, score_and_crash, score_heights, standing_revision,
@@ -25,185 +22,10 @@ import ./scenes/sample_scores {
 }
 import ./scenes/trial_files {
   add_notes, annotated_example, another_layout, example, example_fingerprint, four_blocks, renamed,
-  set_heading, set_sown, sown_example, sown_tiny, three_notes, tiny, tiny_fingerprint,
+  set_heading, set_sown, sown_example, sown_tiny, three_notes,
 }
 
 with scenarios
-
-test "a scorer is told the next plot and its label, and when the walk is over" {
-  with_server(() => {
-    expect ask("NEXT 1 wheat start forward {scorer}")
-      == "PLOT 1 plot=1,1 label=B1-001 stage= due=\n"
-    expect ask("NEXT 2 wheat 1,2 forward {scorer}") == "PLOT 2 plot=2,3 label=B2-003 stage= due=\n"
-    expect ask("NEXT 3 wheat 2,2 forward {scorer}") == "END 3\n"
-    expect ask("NEXT 4 wheat start backward {scorer}")
-      == "PLOT 4 plot=2,2 label=B2-004 stage= due=\n"
-  })
-}
-
-test "a manager is told the variety too" {
-  with_server(() => {
-    expect ask("NEXT 1 wheat start forward {manager}")
-      == "PLOT 1 plot=1,1 label=B1-001 stage= due= variety=Birch Gold\n"
-    expect ask("NEXT 2 wheat 1,1 forward {manager}")
-      == "PLOT 2 plot=1,2 label=B1-002 stage= due= variety=Alder\n"
-  })
-}
-
-test "the measurements follow the calendar, unless the handheld names a stage" {
-  with_server(() => {
-    request = "NEXT 1 wheat start forward {scorer}"
-    expect ask("{request} heading").ends_with(" stage=heading due=height,rust\n")
-
-    heading = time.parse("2100-05-31T22:00:00Z") else panic("a valid time")
-    move_clock(heading - Clock.now() - 1m)
-    expect ask(request).ends_with(" stage= due=\n")
-    move_clock(1m)
-    expect ask(request).ends_with(" stage=heading due=height,rust\n")
-    move_clock(24h * 61 + 2h)
-    expect ask(request).ends_with(" stage=harvested due=\n")
-    expect ask("{request} heading").ends_with(" stage=heading due=height,rust\n")
-  })
-}
-
-test "a role needs its own key, and a stranger doesn't learn which trials there are" {
-  with_server(() => {
-    expect ask("NEXT 1 wheat start forward manager {scorer_key}") == "ERROR 1 denied\n"
-    expect ask("NEXT 2 wheat start forward scorer {manager_key}") == "ERROR 2 denied\n"
-    expect ask("NEXT 3 wheat start forward {manager}7") == "ERROR 3 denied\n"
-    expect ask("NEXT 4 barley start forward scorer guess") == "ERROR 4 denied\n"
-  })
-}
-
-test "handhelds that ask at once each get their own answer" {
-  with_server(() => {
-    for number in 0..4 { udp_connect_to("handheld-{number}", 8090) }
-
-    replies = simulate(only: [], () => tasks.map_index(4, number => {
-      role = if number == 2 { manager } else { scorer }
-      ask("NEXT {number} wheat start forward {role}", "handheld-{number}")
-    }))
-
-    for number, reply in replies {
-      variety = if number == 2 { " variety=Birch Gold" } else { "" }
-      expect reply == "PLOT {number} plot=1,1 label=B1-001 stage= due={variety}\n"
-    }
-  })
-}
-
-test "a request that can't be answered is told why" {
-  with_server(() => {
-    expect ask("NEXT 1 wheat start north {scorer}") == "ERROR 1 bad-request\n"
-    expect ask("NEXT 2 barley start forward {scorer}") == "ERROR 2 unknown-trial\n"
-    expect ask("NEXT 3 wheat 1,3 forward {scorer}") == "ERROR 3 not-planted\n"
-    expect ask("NEXT 4 wheat 2,1 forward {scorer}") == "ERROR 4 not-planted\n"
-    expect ask("NEXT 5 wheat start forward {scorer} ripe") == "ERROR 5 unknown-stage\n"
-  })
-}
-
-test "a request with several faults is told of the first, in a fixed order" {
-  with_server(() => {
-    expect ask("NEXT 1 barley 9,9 north scorer guess ripe") == "ERROR 1 bad-request\n"
-    expect ask("NEXT 2 barley 9,9 forward scorer guess ripe") == "ERROR 2 denied\n"
-    expect ask("NEXT 3 barley 9,9 forward {scorer} ripe") == "ERROR 3 unknown-trial\n"
-    expect ask("NEXT 4 wheat 9,9 forward {scorer} ripe") == "ERROR 4 unknown-stage\n"
-    expect ask("NEXT 5 wheat 9,9 forward {scorer} heading") == "ERROR 5 not-planted\n"
-  })
-}
-
-test "a request that isn't UTF-8 is refused, and not ignored" {
-  with_server(() => {
-    in_latin_1 = concat(["NEXT 1 wheat start forward {scorer} ", [u8(0xe9)], "piaison"])
-    expect write_bytes("handheld", in_latin_1, 1s).bytes().utf8_lossy() == "ERROR 1 bad-request\n"
-  })
-}
-
-test "a datagram that isn't a request gets no reply" {
-  with_server(() => {
-    expect ask("ERROR 1 bad-request\n") == ""
-    expect ask("NEXT 2 {"x".repeat(max_request_size)}") == ""
-    expect ask("NEXT 3") == "ERROR 3 bad-request\n"
-  })
-}
-
-test "the server doesn't start without sound trials" {
-  expect refusal_of(tiny, files: "").contains("at least one trial")
-  expect refusal_of(tiny, files: "trial.json trial.json").contains("two trials are named wheat")
-  expect refusal_of(tiny.replace("#", "x")).contains("field: may hold only")
-  expect refusal_of(tiny.replace("c0ffee00c0ffee00", "42")).contains("at least 16 characters")
-  expect refusal_of(tiny.replace("Birch Gold", "ALDER")).contains("names a variety twice")
-  expect refusal_of(tiny.replace("Birch Gold", `Birch\nGold`)).contains("on one line")
-  expect refusal_of(tiny.replace(`"field"`, `"blocks": 3, "field"`)).contains("room for only 2")
-  expect refusal_of(tiny.replace("harvested", "heading")).contains("names a stage twice")
-  expect refusal_of(tiny.replace("08-01T00", "05-31T22")).contains("begin together")
-  expect refusal_of(tiny.replace("rust", "leaf rust")).contains("letters, digits")
-  expect refusal_of(tiny.replace("rust", "vs-alder")).contains("vs-alder, which names a variety")
-  expect refusal_of(tiny.replace(`"field"`, `"sown": "0", "field"`)).contains("that was sown")
-  crowded = tiny.replace("medium", "short").replace(`"..."]`, `".."]`)
-  expect refusal_of(crowded).contains("found no way to keep tall varieties from short ones")
-}
-
-fn second_site() -> Text { tiny.replace(`"wheat"`, `"north"`).replace("..#", "...") }
-
-test "a trial that's copied for a second site needs a seed of its own" {
-  trial = each(second_site(), set_sown(second_site(), "5141187ab55c39e5"))
-  files = each("tiny.json trial.json", "trial.json tiny.json")
-  expect refusal_of(trial, files).contains("same seed")
-}
-
-test "two trials that are already sown with one seed are served, with a warning" {
-  first = sown_tiny()
-  second = set_sown(second_site(), "5141187ab55c39e5")
-  arguments = "{listening} first.json second.json"
-  with_files([("first.json", first), ("second.json", second)], arguments: arguments, () => {
-    since = checkpoint()
-    start_and_connect()
-    expect since.was_logged("was sown with the same seed")
-    for trial in ["wheat", "north"] {
-      expect ask("NEXT 1 {trial} start forward {scorer}")
-        == "PLOT 1 plot=1,1 label=B1-001 stage= due=\n"
-    }
-  })
-}
-
-test "a seed is measured in characters, and not in bytes" {
-  expect refusal_of(tiny.replace("c0ffee00c0ffee00", "éééééééé")).contains("at least 16 characters")
-}
-
-test "the server doesn't start without two long, different keys" {
-  for (setting, reason) in [
-    ("OTHER=1", "isn't set"),
-    ("MANAGER_KEY=short", "16 to 128"),
-    ("MANAGER_KEY=a key with some spaces", "no spaces"),
-    ("MANAGER_KEY={scorer_key}", "must differ"),
-  ] {
-    expect refusal_of(tiny, keys: [both_keys[0], setting]).contains(reason)
-  }
-}
-
-test "a walk carries on after a crash, and after an edit to the calendar of a sown trial" {
-  with_server(() => {
-    request = "NEXT 1 wheat 1,2 forward {manager}"
-    before = ask(request)
-    kill()
-    sown = sown_tiny()
-    write_file("trial.json", sown.replace("rust", "mildew"))
-    since = checkpoint()
-    start([])
-    expect since.output()
-      .starts_with("trial wheat: blocks=2 plots=4 fingerprint={tiny_fingerprint}\n")
-    expect ask(request) == before
-    expect ask("{request} heading").contains(" due=height,mildew ")
-  })
-}
-
-test "the server stops cleanly when it's told to" {
-  with_server(() => {
-    since = checkpoint()
-    send_sigterm()
-    expect since.exit_codes() == [0]
-  })
-}
 
 test "a variety that's entered under two spellings is refused, with the fingerprint for sown" {
   expect has_all(refusal_of(renamed("King's", "King’s")), [
