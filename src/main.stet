@@ -137,7 +137,7 @@ fn check_seeds(given: Design, earlier: Design) {
   Log.line("{given.name} was sown with the same seed as {earlier.name}, so each unblinds the other")
 }
 
-fn lay_out(given: Design) -> Trial {
+pub fn lay_out(given: Design) -> Trial {
   claim if succeeds { result.layout.design == given and given.giveaway() is none }
   claim if succeeds { given.giveaway_note() is none }
   claim if succeeds and given.sown is some(sown) { result.layout.fingerprint() == sown }

@@ -3,14 +3,12 @@ import bytes
 import codec
 import json
 import tasks
-import unicode
 import server/scenarios {
   checkpoint, count_writes_containing, kill, move_clock, power_loss, read_file_bytes, remove_file,
   run_command, send_sigterm, set_disk_fault, start, udp_connect_to, wait_for, write_file,
 }
 import server/wal
 import ./calendar
-import ./design { Entries, Entry, Variety }
 import ./field
 import ./scenes/harness {
   ask, command_on, has_all, listening, manager, manager_key, printing, recording, refusal_by_both,
@@ -26,185 +24,6 @@ import ./scenes/trial_files {
 }
 
 with scenarios
-
-test "a variety that's entered under two spellings is refused, with the fingerprint for sown" {
-  expect has_all(refusal_of(renamed("King's", "King’s")), [
-    "wheat", "King's", "King’s", "e0567e794f5ccab3",
-  ])
-}
-
-test "spaces, punctuation and invisible characters don't make a second variety" {
-  for (first, second) in [
-    ("Elm 7", "Elm7"),
-    ("Birch Gold", "Birch-Gold"),
-    ("Birch Gold", "Birch\u{a0}Gold"),
-    ("Cedar", "Ce\u{200b}dar"),
-  ] {
-    expect has_all(refusal_of(renamed(damson: second)), [first, second])
-  }
-
-  expect has_all(refusal_of(renamed("KW 1-23", "KW 1/23")), ["KW 1-23", "KW 1/23"])
-}
-
-test "a trial of distinct varieties starts with no warning" {
-  for (trial, fingerprint) in [
-    (renamed(), example_fingerprint),
-    (renamed("KW 1-23", "KW 12-3"), "9b1770f8bd9c30c8"),
-    (renamed("Мироновская", "Безостая"), "95bfacf2d2fb9cbe"),
-    (renamed("Müller", "Muller"), "fa288da591faba4f"),
-  ] {
-    expect warnings_of(trial, four_blocks(fingerprint)) == []
-  }
-}
-
-test "a trial that was sown with a variety entered twice is served, with a warning" {
-  sown = set_sown(renamed("King's", "King’s"), "e0567e794f5ccab3")
-  expect warnings_of(sown, four_blocks("e0567e794f5ccab3")) is [line]
-    and has_all(line, ["wheat", "King's", "King’s"])
-}
-
-test "sown doesn't excuse a wrong fingerprint, or names that differ only in case or encoding" {
-  expect refusal_of(set_sown(renamed("King's", "King’s"), example_fingerprint))
-    .contains("that was sown")
-  for trial in [
-    renamed(damson: "CEDAR"),
-    renamed("Blé", "Ble\u{301}"),
-    renamed("Kızıltan", "KıZıLTAN"),
-    renamed("ŉ Koring", "ʼN KORING"),
-    renamed("İpek", "I\u{307}pek"),
-  ] {
-    expect refusal_of(set_sown(trial, example_fingerprint)).contains("names a variety twice")
-  }
-}
-
-test "a Turkish name that's entered again with other i's is refused, or warned of once it's sown" {
-  for (first, second, fingerprint) in [
-    ("Kızıltan 91", "KIZILTAN 91", "75dac307ecd6b16f"),
-    ("Selimiye", "SELİMİYE", "0ddf74db222222c8"),
-    ("Kızıltan 91", "Kiziltan 91", "89922b693e3e0d0f"),
-  ] {
-    trial = renamed(first, second)
-    expect has_all(refusal_by_both(trial), [first, second, fingerprint])
-    expect warnings_of(set_sown(trial, fingerprint), four_blocks(fingerprint)) is [line]
-      and has_all(line, [first, second])
-  }
-}
-
-// A letter or a digit, in two forms. No two of these are the same to a breeder.
-table Glyph | usual: Str | other: Str         | is_digit: Bool {
-  plain     | "e"        | "E"                | false
-  acute     | "é"        | "E\u{301}"         | false
-  grave     | "è"        | "e\u{200d}\u{300}" | false
-  sharp_s   | "ß"        | "SS"               | false
-  turkish   | "ı"        | "İ"                | false
-  cyrillic  | "ж"        | "Ж"                | false
-  han       | "麦"       | "麦"               | false
-  one       | "1"        | "1"                | true
-  two       | "2"        | "2"                | true
-  arabic    | "٣"        | "٣"                | true
-}
-
-// What an application or a typist may put between two of them.
-table Filler  | written: Str        | is_break: Bool {
-  nothing     | ""                  | false
-  zero_width  | "\u{200b}"          | false
-  soft_hyphen | "\u{ad}"            | false
-  byte_order  | "\u{feff}"          | false
-  space       | " "                 | true
-  no_break    | "\u{a0}"            | true
-  straight    | "'"                 | true
-  curly       | "’"                 | true
-  modifier    | "\u{2bc}"           | true
-  dash        | " – "               | true
-  slash       | "\u{2060}/\u{200b}" | true
-  symbol      | "®\u{fe0f}"         | true
-}
-
-data Keystroke { filler: Filler, glyph: Glyph, is_usual: Bool }
-type Typing = List<Keystroke> where 1 <= it.size <= 4
-
-fn written(typing: [Keystroke]) -> Variety {
-  pieces = typing.map(key => {
-    "{if key.is_usual { key.glyph.usual } else { key.glyph.other }}{key.filler.written}"
-  })
-
-  Variety(unicode.trim(pieces.join("")))
-}
-
-// Lists each glyph, and whether a break parts it from a digit that follows.
-fn meant(typing: [Keystroke]) -> List<(Glyph, Bool)> {
-  List.filled_by(typing.size, at => {
-    key = typing[at]
-    is_between_digits =
-      key.glyph.is_digit and typing.get(at + 1) is some(next) and next.glyph.is_digit
-    (key.glyph, is_between_digits and key.filler.is_break)
-  })
-}
-
-fn starts_with_both(first: Variety, second: Variety) -> Bool {
-  entries = Entries([first, second].map(name => Entry { name, height: :medium }))
-  _ = lay_out(Design { name: "drawn", seed: "0123456789abcdef", entries, field: [".."] }) catch _ {
-    return false
-  }
-
-  true
-}
-
-test "a trial starts just if its two names mean two varieties" (first: Typing, other: Typing) {
-  retyped =
-    List.filled_by(first.size, at => Keystroke { ..other[at % other.size], glyph: first[at].glyph })
-  for second in [retyped, other] {
-    expect starts_with_both(written(first), written(second)) == (meant(first) != meant(second))
-  }
-}
-
-test "part of a name is still sent to scorers, with one warning however many stages have it" {
-  trial = set_heading(renamed("KWS Zyatt"), ["height", "rust", "vs-zyatt"])
-    .replace("vigor", each("vigor", "vs-zyatt"))
-  lines = warnings_of(trial, four_blocks("8ffefcdcf24f2d56"), () => {
-    expect ask("NEXT 1 wheat start forward {scorer} heading")
-      == "PLOT 1 plot=1,1 label=B1-001 stage=heading due=height,rust,vs-zyatt\n"
-  })
-
-  expect lines is [line] and has_all(line, ["wheat", "vs-zyatt", "KWS Zyatt"])
-}
-
-test "a name inside a longer word is warned of, and one that's set apart is still refused" {
-  expect warnings_of(
-    set_heading(example, ["height", "rust", "vsalder"]),
-    four_blocks(example_fingerprint),
-  ) is [line] and has_all(line, ["wheat", "vsalder", "Alder"])
-  expect refusal_of(set_heading(example, ["height", "rust", "vsAlder"]))
-    .contains("vsAlder, which names a variety")
-}
-
-test "a number of four digits is warned of, and a part of three letters isn't" {
-  expect warnings_of(
-    set_heading(renamed("4711"), ["height", "rust", "vs-4711"]),
-    four_blocks("0e9604c54738f149"),
-  ) is [line] and has_all(line, ["wheat", "vs-4711", "name 4711"])
-  expect warnings_of(
-    set_heading(renamed("Red Fife"), ["height", "rust", "red-leaf"]),
-    four_blocks("a3421aa4cc3b019b"),
-  ) == []
-}
-
-test "a variety that's alone in its height is served, with a warning" {
-  expect warnings_of(another_layout(), four_blocks("31ccdd84e0eeb024")) is [line]
-    and has_all(line, ["wheat", "Alder", "tall"])
-}
-
-test "with one variety of each height, each gets a warning" {
-  var trial = json.decode<Design>(example)
-  trial.entries = Entries(trial.entries.filter(entry => entry.name is "Alder" | "Cedar" | "Fir"))
-  trial.blocks = 3
-  trial.field = ["...", "...", "..."]
-  expect warnings_of(json.encode(trial), "blocks=3 plots=9 fingerprint=e7608a8b07a4f8e8")
-      is [short, medium, tall]
-    and has_all(short, ["wheat", "Fir", "short"])
-    and has_all(medium, ["wheat", "Cedar", "medium"])
-    and has_all(tall, ["wheat", "Alder", "tall"])
-}
 
 test "without scores, the results are the sowing plan" {
   ended = command_on(renamed(`Cedar, \"Red\"`))
@@ -944,12 +763,6 @@ test "a note is refused, with its plot, if that isn't planted or already has one
   }
 }
 
-test "a note that names a variety is refused, wherever that grows and whether or not it's sown" {
-  text = each("Resown with spare Cedar seed", "Lodged onto elm-7")
-  trial = add_notes(each(sown_example(), Text(example)), three_notes(text))
-  expect has_all(refusal_by_both(trial), ["wheat", text, "names a variety", "1,1"])
-}
-
 const wet = `note="Wet corner"`
 const drill = `note="Drill blocked, skip the first metre"`
 
@@ -1016,100 +829,6 @@ test "a note's text is sent whole, as it was written" {
     expect ask("NEXT 1 wheat start forward {scorer}")
       == "PLOT 1 plot=1,1 label=B1-001 stage= due= note=\"{text}\"\n"
   })
-}
-
-test "a note with part of a variety's name is still sent to scorers, with a warning" {
-  trial = annotated_example("Birch leaves")
-  lines = warnings_of(trial, four_blocks(example_fingerprint), () => {
-    expect ask("NEXT 1 wheat start forward {scorer}")
-      == "PLOT 1 plot=1,1 label=B1-001 stage= due= note=\"Birch leaves\"\n"
-  })
-
-  expect lines is [line] and has_all(line, ["wheat", "note for 1,1", "Birch Gold"])
-}
-
-const numbered_layout: Text = four_blocks("4f4ad5ddfadeb06e")
-
-test "a note with a numbered variety's name is still sent to scorers, with a warning" {
-  text = each("Resown with spare 19-104 seed", "Spare 19/104", "Spare 19 - 104", "Spare 19104")
-  lines = warnings_of(add_notes(renamed("19-104"), [("1,1", text)]), numbered_layout, () => {
-    expect ask("NEXT 1 wheat start forward {scorer} heading")
-      == "PLOT 1 plot=1,1 label=B1-001 stage=heading due=height,rust note=\"{text}\"\n"
-  })
-
-  expect lines is [line] and has_all(line, ["1,1", "19-104"])
-}
-
-test "a measurement with a numbered variety's name is warned of" {
-  expect warnings_of(
-    set_heading(renamed("19-104"), ["height", "rust", "vs-19-104"]),
-    numbered_layout,
-  ) is [line] and has_all(line, ["vs-19-104", "name 19-104"])
-}
-
-test "a number is warned of however it's parted, unless it's short, partial or parted by words" {
-  for (variety, text, count) in [
-    ("19-104", "19 of 104 plants lost", 0),
-    ("19-104", "Hail on 19-10", 0),
-    ("19104", "Spare 19-104", 1),
-    ("1-23", "Spare 1-23", 0),
-  ] {
-    ended = command_on(add_notes(renamed(variety), [("1,1", text)]))
-    expect ended.exit_code == 0 and ended.stderr.lines().size == count
-  }
-}
-
-test "the refusal of a plainly repeated variety gives both spellings, and no fingerprint" {
-  again = each("CEDAR", "Cedar")
-  trial = renamed(damson: again)
-  message = refusal_by_both(each(copy trial, set_sown(trial, example_fingerprint)))
-  expect message.contains("Cedar and {again}") and not message.contains("sown")
-}
-
-test "the refusal of a note or a measurement gives the variety that it names" {
-  expect has_all(refusal_by_both(add_notes(renamed("Asano"), [("1,1", "Scored as a no show")])), [
-    "Asano", "1,1",
-  ])
-  expect has_all(refusal_by_both(set_heading(example, ["height", "rust", "vs-birch-gold"])), [
-    "vs-birch-gold", "Birch Gold",
-  ])
-}
-
-// Where a variety's name can turn up again, to get its trial refused.
-type Echo = entry | respelled_entry | stage | measurement | note
-
-type Others = List<Typing> where it.size <= 3
-
-fn trial_with(echo: Echo, names: [Text]) -> Text {
-  entries = names.map(name => "\{\"name\": {json.encode(name)}, \"height\": \"medium\"}")
-  trial =
-    `{"name": "drawn", "seed": "0123456789abcdef", "entries": [], "field": ["....."]}`.replace(
-      "[]",
-      "[{entries.join(", ")}]",
-    )
-  stages =
-    `"stages": [{"name": "s", "from": "2027-03-15T00:00:00Z", "measurements": ["m"]}], "field"`
-  match echo {
-    :entry | :respelled_entry => trial
-    :stage => trial.replace(`"field"`, stages.replace(`"s"`, `"vsBleDOr"`))
-    :measurement => trial.replace(`"field"`, stages.replace(`"m"`, `"bledor"`))
-    :note => add_notes(trial, [("1,1", "Spare ble dor")])
-  }
-}
-
-test "whatever gets a trial refused for a variety, the message has it as entered, and no other" (
-  echo: Echo,
-  others: Others,
-  place: u8,
-) {
-  var names = List.filled_by(others.size, at => "Other {at}k{written(others[at])}")
-  names.insert(Int(place) % (names.size + 1), "Blé d’Or")
-  if echo is :entry { names.push("BLÉ D’OR") }
-  if echo is :respelled_entry { names.push("Blé d'Or") }
-
-  ended = command_on(trial_with(echo, names))
-  expect ended.exit_code == 2 and not ended.stderr.contains("Other")
-  expect names.all(name => name.starts_with("Other") or ended.stderr.contains(name))
 }
 
 test "a measurement that a stage lists twice is due once, where it first appears" {
