@@ -1,26 +1,26 @@
 // These tests run the real main on a simulated network and clock.
 import bytes
 import codec
-import json
 import tasks
 import server/scenarios {
-  checkpoint, count_writes_containing, kill, move_clock, power_loss, read_file_bytes, remove_file,
-  run_command, send_sigterm, set_disk_fault, start, udp_connect_to, wait_for, write_file,
+  checkpoint, count_writes_containing, kill, power_loss, read_file_bytes, remove_file, run_command,
+  send_sigterm, set_disk_fault, start, udp_connect_to, wait_for, write_file,
 }
 import server/wal
 import ./calendar
 import ./field
 import ./scenes/harness {
-  ask, command_on, has_all, listening, manager, manager_key, printing, recording, refusal_by_both,
-  refusal_of, restart_with, result_lines, scorer, scorer_key, warnings_of, with_scores, with_server,
+  ask, command_on, has_all, listening, manager, manager_key, printing, recording, refusal_of,
+  restart_with, result_lines, scorer, with_scores, with_server,
 }
+import ./scenes/paper { Season, play }
 import ./scenes/sample_scores {
   rust_score, score_and_correct, score_and_crash, score_heights, standing_revision,
   with_some_scores,
 }
 import ./scenes/trial_files {
-  add_notes, annotated_example, another_layout, example, example_fingerprint, four_blocks, renamed,
-  set_heading, set_sown, sown_example, sown_tiny, three_notes,
+  another_layout, example, example_fingerprint, renamed, set_heading, set_sown, sown_example,
+  sown_tiny,
 }
 
 with scenarios
@@ -213,51 +213,6 @@ test "the results need their folder to exist, and to be readable" {
   expect command_on(example, "--results --scores . trial.json") == command_on(example)
 }
 
-test "a handheld is sent to the next plot that lacks a score, and told what it lacks" {
-  with_scores(() => {
-    score_and_correct()
-    score_heights()
-    second = "plot=1,2 label=B1-002 stage=heading due=rust"
-    for (request, reply) in [
-      ("MISSED 7 wheat start forward {scorer} heading", "PLOT 7 {second}"),
-      ("MISSED 7 wheat start forward {manager} heading", "PLOT 7 {second} variety=Fir"),
-      ("MISSED 8 wheat 1,1 forward {scorer} heading", "PLOT 8 {second}"),
-      ("MISSED 9 wheat 1,2 backward {scorer} heading", "END 9"),
-      (
-        "MISSED 10 wheat start forward {scorer} tillering",
-        "PLOT 10 plot=1,1 label=B1-001 stage=tillering due=vigor",
-      ),
-      ("MISSED 10 wheat start forward {scorer} harvested", "END 10"),
-      (
-        "NEXT 11 wheat start forward {scorer} heading",
-        "PLOT 11 plot=1,1 label=B1-001 stage=heading due=height,rust",
-      ),
-    ] {
-      expect ask(request) == "{reply}\n"
-    }
-  })
-}
-
-test "what's missed goes by the calendar, and nothing is missed before the first stage" {
-  with_scores(() => {
-    request = "MISSED 1 wheat start backward {scorer}"
-    expect ask(request) == "END 1\n"
-    move_clock(24h * 15)
-    expect ask(request) == "PLOT 1 plot=4,3 label=B4-024 stage=tillering due=vigor\n"
-  })
-}
-
-test "MISSED with several faults is told of the first, in a fixed order" {
-  with_scores(() => {
-    expect ask("MISSED 1 barley 9,9 north scorer guess ripe") == "ERROR 1 bad-request\n"
-    expect ask("MISSED 2 barley 9,9 forward manager {scorer_key} ripe") == "ERROR 2 denied\n"
-    expect ask("MISSED 3 barley 9,9 forward {scorer} ripe") == "ERROR 3 unknown-trial\n"
-    expect ask("MISSED 4 wheat 9,9 forward {scorer} ripe") == "ERROR 4 unknown-stage\n"
-    expect ask("MISSED 5 wheat 9,9 forward {scorer} harvested") == "ERROR 5 not-planted\n"
-    expect ask("MISSED 6 wheat 9,9 forward {scorer}") == "ERROR 6 not-planted\n"
-  })
-}
-
 test "of handhelds that score one plot at once, one is saved and the others are told its value" {
   with_scores(trial: sown_tiny(), () => {
     for number in 0..4 { udp_connect_to("handheld-{number}", 8090) }
@@ -372,100 +327,6 @@ test "a score that was never synced isn't acknowledged until the disk has room t
     power_loss()
     start([])
     expect standing_revision("1,1") == 1
-  })
-}
-
-// The four plots of the tiny trial in walking order, and what a handheld may send for them.
-table Spot | plot: Str | label: Str {
-  first    | "1,1"     | "B1-001"
-  second   | "1,2"     | "B1-002"
-  third    | "2,3"     | "B2-003"
-  fourth   | "2,2"     | "B2-004"
-}
-
-type Trait = height | rust
-
-table Written | value: Str {
-  whole       | "3"
-  with_point  | "3.0"
-  unscorable  | "NA"
-}
-
-type SmallRevision = Int where 1 <= it <= 3
-type Event = sent(Spot, Trait, SmallRevision, Written) | filled(Spot) | crashed | stopped
-type Season = List<Event> where it.size <= 20
-
-// A plain model of README.md's rules for SCORE, MISSED and the results, which shares no code with
-// the server. It lists the values that were saved, oldest first.
-type Paper { values: Map<(Spot, Trait), List<Text>> = Map() }
-
-fn Paper.saved(self, spot: Spot, kind: Trait) -> List<Text> { @values.get((spot, kind)) else [] }
-
-fn Paper.send(edit self, spot: Spot, kind: Trait, revision: Int, value: Str) {
-  saved = @saved(spot, kind)
-  standing = saved.last() else ""
-  reply = ask("SCORE 1 wheat {spot.plot} {scorer} heading {kind.name} {revision} {value}")
-  if revision == saved.size + 1 or (revision == saved.size and value == standing) {
-    expect reply == "SAVED 1\n"
-  } else {
-    expect reply == "CONFLICT 1 revision={saved.size} value={standing}\n"
-  }
-
-  if revision == saved.size + 1 { @values.get_or_insert((spot, kind), []).push(value) }
-}
-
-fn Paper.check_walk(self, direction: Str, spots: [Spot]) {
-  var from = "start"
-  for spot in spots {
-    due = Trait.all.filter(kind => @saved(spot, kind).is_empty()).map(kind => kind.name)
-    if due.is_empty() { continue }
-    expect ask("MISSED 1 wheat {from} {direction} {scorer} heading")
-      == "PLOT 1 plot={spot.plot} label={spot.label} stage=heading due={due.join(",")}\n"
-    from = spot.plot
-  }
-
-  expect ask("MISSED 1 wheat {from} {direction} {scorer} heading") == "END 1\n"
-}
-
-fn Paper.check_results(self) {
-  var from = "start", expected: List<Text> = []
-  for spot in Spot.all {
-    told = ask("NEXT 1 wheat {from} forward {manager}").trim()
-    variety = told.cut_text(" variety=").1 else panic("a manager is told the variety")
-    values = Trait.all.map(kind => @saved(spot, kind).last() else "")
-    expected.push("{spot.label},{spot.label[1..2]},{spot.plot},{variety},{values.join(",")}")
-    from = spot.plot
-  }
-
-  expect result_lines()[1..] == expected
-}
-
-fn play(season: Season) -> Paper {
-  var paper = Paper {}
-  for event in season {
-    match event {
-      :sent(spot, kind, revision, written) => paper.send(spot, kind, revision, written.value)
-      :filled(spot) => for kind in Trait.all { paper.send(spot, kind, 1, "{Int(spot)}") }
-      :crashed => {
-        power_loss()
-        start([])
-      }
-      :stopped => {
-        send_sigterm()
-        start([])
-      }
-    }
-  }
-
-  paper
-}
-
-test "replies, missed plots and results agree with scores kept on paper" (season: Season) {
-  with_scores(trial: sown_tiny(), () => {
-    paper = play(season)
-    paper.check_walk("forward", Spot.all)
-    paper.check_walk("backward", Spot.all.reversed())
-    paper.check_results()
   })
 }
 
@@ -732,133 +593,5 @@ test "whatever fails as the server stops and starts, the folder isn't damaged" {
     expect result_lines()[1].ends_with(",,2")
     start([])
     expect standing_revision("1,1") == 2
-  })
-}
-
-test "a trial with notes keeps its fingerprint, and starts with no warning" {
-  expect warnings_of(annotated_example(), four_blocks(example_fingerprint)) == []
-}
-
-test "the results are the same with notes, with an empty list of them and with none" {
-  with_some_scores(() => {
-    before = run_command(printing)
-    expect before.stdout.lines()[2] == "B1-002,1,1,2,Fir,,NA,"
-    for trial in [annotated_example(), add_notes(sown_example(), []), sown_example()] {
-      restart_with(trial)
-      expect run_command(printing) == before
-    }
-  })
-}
-
-test "a note's text is refused unless it's one short line with no double quote" {
-  text = each("é".repeat(50) + "x", "", "Wet corner ", `A 6\" gap`, `Wet\ncorner`, `Wet\tcorner`)
-  expect refusal_by_both(annotated_example(text)).contains("must be 1 to 100 bytes")
-}
-
-test "a note is refused, with its plot, if that isn't planted or already has one" {
-  for plot in ["1,5", "2,4", "9,9", "0,0", "-1,2", "1,9223372036854775807", "1,2"] {
-    fault = if plot == "1,2" { "has more than one note" } else { "has a note, but isn't planted" }
-    expect refusal_by_both(add_notes(sown_example(), three_notes() + [(plot, "Rabbits")]))
-      .contains("\"wheat\": the plot {plot} {fault}")
-  }
-}
-
-const wet = `note="Wet corner"`
-const drill = `note="Drill blocked, skip the first metre"`
-
-test "a plot's note comes after what's due, and before a manager's variety" {
-  with_some_scores(() => {
-    restart_with(annotated_example())
-    expect ask("NEXT 1 wheat start forward {scorer} heading")
-      == "PLOT 1 plot=1,1 label=B1-001 stage=heading due=height,rust {wet}\n"
-    second = "PLOT 2 plot=1,2 label=B1-002 stage=heading due=height,rust {drill}"
-    expect ask("NEXT 2 wheat 1,1 forward {scorer} heading") == "{second}\n"
-    expect ask("NEXT 2 wheat 1,1 forward {manager} heading") == "{second} variety=Fir\n"
-    expect ask("NEXT 3 wheat 1,2 forward {scorer} heading")
-      == "PLOT 3 plot=1,3 label=B1-003 stage=heading due=height,rust\n"
-  })
-}
-
-test "a note is shown going backward, with nothing due, and before the first stage" {
-  with_some_scores(() => {
-    restart_with(annotated_example())
-    expect ask("NEXT 4 wheat start backward {scorer} harvested")
-      == "PLOT 4 plot=4,3 label=B4-024 stage=harvested due= note=\"Grêle on 3 June; about 20% flattened\"\n"
-    expect ask("NEXT 5 wheat 3,5 backward {scorer} harvested")
-      == "PLOT 5 plot=3,4 label=B3-015 stage=harvested due=\n"
-
-    for trial in [annotated_example(), annotated_example().cut_text(",\n  \"stages\"").0 + "}"] {
-      restart_with(trial)
-      expect ask("NEXT 6 wheat start forward {scorer}")
-        == "PLOT 6 plot=1,1 label=B1-001 stage= due= {wet}\n"
-    }
-  })
-}
-
-test "MISSED shows a note, but neither stops nor passes over a plot for one" {
-  with_some_scores(() => {
-    restart_with(annotated_example())
-    expect ask("MISSED 7 wheat start forward {scorer} heading")
-      == "PLOT 7 plot=1,2 label=B1-002 stage=heading due=rust {drill}\n"
-    expect ask("MISSED 7 wheat 1,3 backward {manager} heading")
-      == "PLOT 7 plot=1,2 label=B1-002 stage=heading due=rust {drill} variety=Fir\n"
-    expect ask("SCORE 8 wheat 1,2 {scorer} heading rust 1 2") == "SAVED 8\n"
-    expect ask("MISSED 9 wheat start forward {scorer} heading")
-      == "PLOT 9 plot=1,3 label=B1-003 stage=heading due=height,rust\n"
-  })
-}
-
-test "a note that's moved is shown at its new plot alone, and moves no variety or score" {
-  with_some_scores(() => {
-    restart_with(annotated_example())
-    before = result_lines()
-    since = checkpoint()
-    restart_with(annotated_example().replace(`"column": 1,`, `"column": 3,`))
-    expect since.output().starts_with("trial wheat: {four_blocks(example_fingerprint)}\n")
-    expect ask("NEXT 10 wheat start forward {manager} heading")
-      == "PLOT 10 plot=1,1 label=B1-001 stage=heading due=height,rust variety=Cedar\n"
-    expect ask("NEXT 11 wheat 1,2 forward {manager} heading")
-      == "PLOT 11 plot=1,3 label=B1-003 stage=heading due=height,rust {wet} variety=Elm 7\n"
-    expect result_lines() == before
-  })
-}
-
-test "a note's text is sent whole, as it was written" {
-  text = each("é".repeat(50), "Gre\u{302}le", `N\S  edge, due=6”`)
-  with_scores(trial: annotated_example().replace(`"Wet corner"`, json.encode(text)), () => {
-    expect ask("NEXT 1 wheat start forward {scorer}")
-      == "PLOT 1 plot=1,1 label=B1-001 stage= due= note=\"{text}\"\n"
-  })
-}
-
-test "a measurement that a stage lists twice is due once, where it first appears" {
-  with_scores(trial: set_heading(sown_example(), ["rust", "height", "rust"]), () => {
-    first = "plot=1,1 label=B1-001 stage=heading"
-    for verb in ["NEXT", "MISSED"] {
-      expect ask("{verb} 1 wheat start forward {scorer} heading")
-        == "PLOT 1 {first} due=rust,height\n"
-    }
-
-    expect ask("SCORE 2 wheat 1,1 {scorer} heading height 1 90") == "SAVED 2\n"
-    expect ask("MISSED 3 wheat start forward {scorer} heading") == "PLOT 3 {first} due=rust\n"
-    expect result_lines()[0].ends_with(",tillering.vigor,heading.rust,heading.height")
-  })
-}
-
-type Listing = List<Trait> where it.size <= 6
-
-test "what's due is one score for each column of the results, in their order" (listing: Listing) {
-  with_scores(trial: set_heading(sown_tiny(), listing.map(kind => Text(kind.name))), () => {
-    columns =
-      result_lines()[0].split(',').list()[5..].map(name => Text(name.trim_prefix("heading.")))
-    expect Set.of(columns) == Set.of(listing.map(kind => Text(kind.name)))
-    for at, column in columns {
-      for (verb, due) in [("NEXT", columns[..]), ("MISSED", columns[at..])] {
-        expect ask("{verb} 1 wheat start forward {scorer} heading")
-          == "PLOT 1 plot=1,1 label=B1-001 stage=heading due={due.join(",")}\n"
-      }
-
-      expect ask("SCORE 1 wheat 1,1 {scorer} heading {column} 1 5") == "SAVED 1\n"
-    }
   })
 }
