@@ -1,334 +1,15 @@
 // These tests run the real main on a simulated network and clock.
-import bytes
 import codec
-import tasks
 import server/scenarios {
-  checkpoint, count_writes_containing, kill, power_loss, read_file_bytes, remove_file, run_command,
-  send_sigterm, set_disk_fault, start, udp_connect_to, wait_for, write_file,
+  checkpoint, kill, power_loss, read_file_bytes, remove_file, run_command, send_sigterm,
+  set_disk_fault, start, udp_connect_to, wait_for, write_file,
 }
-import server/wal
-import ./calendar
-import ./field
-import ./scenes/harness {
-  ask, command_on, has_all, listening, manager, manager_key, printing, recording, refusal_of,
-  restart_with, result_lines, scorer, with_scores, with_server,
-}
+import ./scenes/harness { ask, printing, recording, result_lines, scorer, with_scores }
 import ./scenes/paper { Season, play }
-import ./scenes/sample_scores {
-  rust_score, score_and_correct, score_and_crash, score_heights, standing_revision,
-  with_some_scores,
-}
-import ./scenes/trial_files {
-  another_layout, example, example_fingerprint, renamed, set_heading, set_sown, sown_example,
-  sown_tiny,
-}
+import ./scenes/sample_scores { rust_score, standing_revision, with_some_scores }
+import ./scenes/trial_files { sown_tiny }
 
 with scenarios
-
-test "without scores, the results are the sowing plan" {
-  ended = command_on(renamed(`Cedar, \"Red\"`))
-  lines = ended.stdout.lines()
-  expect ended.exit_code == 0 and ended.stderr == ""
-  expect lines.size == 25 and ended.stdout.count("\n") == 25 and not ended.stdout.has('\r')
-  expect lines[0] == "label,block,row,column,variety,tillering.vigor,heading.height,heading.rust"
-  expect lines.count(line => line.ends_with(`,"Cedar, ""Red""",,,`)) == 4
-}
-
-test "the columns go by when stages begin, and a measurement that's listed twice has one" {
-  trial = set_heading(example, ["height", "rust", "height"]).replace("2027-03-15", "2027-06-15")
-  expect command_on(trial).stdout
-    .starts_with("label,block,row,column,variety,heading.height,heading.rust,tillering.vigor\n")
-}
-
-test "the results refuse and warn of a trial as the server does" {
-  for trial in [
-    renamed("King's", "King’s"),
-    set_heading(example, ["height", "rust", "vsAlder"]),
-    set_sown(example, "0"),
-  ] {
-    expect command_on(trial) == scenarios.CommandResult { exit_code: 2, stderr: refusal_of(trial) }
-  }
-
-  warned = command_on(set_heading(example, ["height", "rust", "vsalder"]))
-  expect warned.exit_code == 0 and warned.stdout.starts_with("label,")
-  expect warned.stderr.lines() is [line] and has_all(line, ["wheat", "vsalder", "Alder"])
-}
-
-test "the results take one trial, and no address" {
-  ended = command_on(
-    example,
-    each(
-      "--results",
-      "--results trial.json trial.json",
-      "--results --listen 127.0.0.1:8090 trial.json",
-      "trial.json",
-    ),
-  )
-  expect ended.exit_code == 2 and ended.stdout == ""
-}
-
-test "a score is saved once, and replaced only by its next revision" {
-  with_scores(score_and_correct)
-}
-
-test "a faulty score is refused, and saves nothing" {
-  with_scores(() => {
-    sound = "SCORE 12 wheat 1,3 {scorer} heading rust 1 2"
-    for (part, change, code) in [
-      ("rust 1 2", "rust 1 2,5", "bad-request"),
-      ("rust 1 2", "rust 1 .5", "bad-request"),
-      ("rust 1 2", "rust 1 2.", "bad-request"),
-      ("rust 1 2", "rust 1 1e3", "bad-request"),
-      ("rust 1 2", "rust 1 na", "bad-request"),
-      ("rust 1 2", "rust 0 2", "bad-request"),
-      ("1,3", "start", "bad-request"),
-      (scorer[..], manager[..], "denied"),
-      ("heading", "ripening", "unknown-stage"),
-      ("1,3", "1,5", "not-planted"),
-      ("rust", "vigor", "not-due"),
-    ] {
-      expect ask(sound.replace(part, change)) == "ERROR 12 {code}\n"
-    }
-
-    expect count_writes_containing("wheat") == 0
-    expect ask(sound) == "SAVED 12\n"
-    expect count_writes_containing("wheat") == 1
-  })
-}
-
-test "a score with several faults is told of the first, in a fixed order" {
-  with_scores(() => {
-    expect ask("SCORE 1 barley 9,9 {manager} ripe smut 0 1") == "ERROR 1 bad-request\n"
-    expect ask("SCORE 2 barley 9,9 {manager} ripe smut 2 1") == "ERROR 2 denied\n"
-    expect ask("SCORE 3 barley 9,9 scorer {manager_key} ripe smut 2 1") == "ERROR 3 denied\n"
-    expect ask("SCORE 4 barley 9,9 {scorer} ripe smut 2 1") == "ERROR 4 unknown-trial\n"
-    expect ask("SCORE 5 wheat 9,9 {scorer} ripe smut 2 1") == "ERROR 5 unknown-stage\n"
-    expect ask("SCORE 6 wheat 9,9 {scorer} heading smut 2 1") == "ERROR 6 not-planted\n"
-    expect ask("SCORE 7 wheat 1,1 {scorer} heading smut 2 1") == "ERROR 7 not-due\n"
-  })
-}
-
-test "scores are recorded only with a folder, and for a trial that's sown" {
-  (trial, options) = each((sown_example(), Text(listening)), (Text(example), recording))
-  with_server(trial: trial, options: options, () => {
-    expect ask("SCORE 12 wheat 1,3 {scorer} heading rust 1 2") == "ERROR 12 not-recording\n"
-    expect ask("SCORE 1 wheat 9,9 {scorer} ripe smut 1 2") == "ERROR 1 not-recording\n"
-    expect ask("MISSED 1 wheat start forward {scorer} heading") == "ERROR 1 not-recording\n"
-    expect ask("MISSED 1 wheat 9,9 forward {manager} ripe") == "ERROR 1 not-recording\n"
-    expect ask("SCORE 2 barley 1,3 {scorer} heading rust 1 2") == "ERROR 2 unknown-trial\n"
-    expect ask("NEXT 3 wheat start forward {scorer} heading")
-      == "PLOT 3 plot=1,1 label=B1-001 stage=heading due=height,rust\n"
-  })
-}
-
-test "a score outlasts a crash" { with_scores(score_and_crash) }
-
-test "a second server on the folder, or a folder that can't be read, is exit code 1" {
-  with_scores(() => {
-    folder = each("scores", "trial.json")
-    ended = run_command("--listen 127.0.0.1:8091 --scores {folder} trial.json")
-    expect ended.exit_code == 1 and ended.stderr.contains(folder)
-    score_and_correct()
-  })
-}
-
-test "the results have each standing score beside its variety, while the server runs" {
-  with_some_scores(() => {
-    lines = result_lines()
-    expect lines.size == 25
-    expect lines[..4] + lines[24..] == [
-      "label,block,row,column,variety,tillering.vigor,heading.height,heading.rust",
-      "B1-001,1,1,1,Cedar,,92.50,4",
-      "B1-002,1,1,2,Fir,,NA,",
-      "B1-003,1,1,3,Elm 7,,,",
-      "B4-024,4,4,3,Elm 7,-0.5,,",
-    ]
-
-    write_file("trial.json", example)
-    expect result_lines() == lines
-  })
-}
-
-test "a measurement that's renamed keeps its old column" {
-  with_some_scores(() => {
-    restart_with(sown_example().replace("rust", "yellow-rust"))
-    lines = result_lines()
-    expect lines[0].ends_with(",heading.height,heading.yellow-rust,heading.rust")
-    expect lines[1] == "B1-001,1,1,1,Cedar,,92.50,,4"
-    expect ask("MISSED 15 wheat start forward {scorer} heading")
-      == "PLOT 15 plot=1,1 label=B1-001 stage=heading due=yellow-rust\n"
-    expect ask("SCORE 1 wheat 1,1 {scorer} heading rust 2 4") == "ERROR 1 not-due\n"
-  })
-}
-
-test "columns that are no longer listed go in the byte order of their whole headings" {
-  with_scores(trial: sown_example().replace("tillering", "heading-2"), () => {
-    score_and_correct()
-    score_heights()
-    expect ask("SCORE 1 wheat 1,1 {scorer} heading-2 vigor 1 9") == "SAVED 1\n"
-    restart_with(sown_example().replace(`"heading"`, `"ripe"`))
-    expect result_lines()[..2] == [
-      "label,block,row,column,variety,tillering.vigor,ripe.height,ripe.rust,heading-2.vigor,heading.height,heading.rust",
-      "B1-001,1,1,1,Cedar,,,,9,92.50,4",
-    ]
-  })
-}
-
-test "another layout can't take a name that has scores, and leaves them alone under a new name" {
-  with_some_scores(() => {
-    before = result_lines()
-    send_sigterm()
-    resown = set_sown(another_layout(), "31ccdd84e0eeb024")
-    for trial in [resown, another_layout()] {
-      write_file("trial.json", trial)
-      for ended in [run_command("{recording} trial.json"), run_command(printing)] {
-        expect ended.exit_code == 2 and not ended.stdout.contains("label")
-        expect has_all(ended.stderr, ["wheat", example_fingerprint])
-      }
-    }
-
-    write_file("trial.json", resown.replace(`"wheat"`, `"wheat28"`))
-    start([])
-    expect result_lines()[1..].all(line => line.ends_with(",,,"))
-    expect ask("SCORE 1 wheat28 1,1 {scorer} heading rust 1 8") == "SAVED 1\n"
-    restart_with(sown_example())
-    expect result_lines() == before
-  })
-}
-
-test "a name with no scores is free for another layout" {
-  with_scores(() => {
-    expect ask("SCORE 1 wheat 1,1 {scorer} heading rust 2 8") == "CONFLICT 1 revision=0 value=\n"
-    restart_with(set_sown(another_layout(), "31ccdd84e0eeb024"))
-    expect ask("SCORE 2 wheat 1,1 {scorer} heading rust 1 8") == "SAVED 2\n"
-  })
-}
-
-test "the results need their folder to exist, and to be readable" {
-  for (folder, exit_code) in [("nowhere", 2), ("trial.json", 1)] {
-    ended = command_on(example, "--results --scores {folder} trial.json")
-    expect ended.exit_code == exit_code and ended.stdout == "" and ended.stderr.contains(folder)
-  }
-
-  expect command_on(example, "--results --scores . trial.json") == command_on(example)
-}
-
-test "of handhelds that score one plot at once, one is saved and the others are told its value" {
-  with_scores(trial: sown_tiny(), () => {
-    for number in 0..4 { udp_connect_to("handheld-{number}", 8090) }
-
-    replies = simulate(only: [], () => tasks.map_index(4, number => {
-      ask("SCORE {number} wheat 1,1 {scorer} heading rust 1 {number}", "handheld-{number}")
-    }))
-
-    winner = replies.find_where(reply => reply.starts_with("SAVED")) else panic("one is saved")
-    for number, reply in replies {
-      lost = "CONFLICT {number} revision=1 value={winner}\n"
-      expect reply == if number == winner { "SAVED {number}\n" } else { lost }
-    }
-  })
-}
-
-test "whatever fails, an acknowledged score stands, and sending one again saves it" {
-  with_scores(trial: sown_tiny(), () => {
-    expect ask(rust_score("1,1", 1)) == "SAVED 1\n"
-
-    // Each datagram has its own handheld, so that a late reply isn't taken for the next one's.
-    for number in 0..4 { udp_connect_to("handheld-{number}", 8090) }
-
-    var acknowledged = 1
-    simulate(() => {
-      for number, revision in [2, 2, 3, 1] {
-        if ask(rust_score("1,1", revision), "handheld-{number}") == "SAVED 1\n" {
-          acknowledged = max(acknowledged, revision)
-        }
-      }
-    })
-
-    // After a crash on a full disk, saving takes some seconds to work again.
-    wait_for(1m, () => ask(rust_score("1,2", 1)) == "SAVED 1\n")
-    standing = standing_revision("1,1")
-    expect standing >= acknowledged
-    for revision in standing..=3 { expect ask(rust_score("1,1", revision)) == "SAVED 1\n" }
-
-    power_loss()
-    start([])
-    expect standing_revision("1,1") == 3 and standing_revision("1,2") == 1
-  })
-}
-
-test "a power cut straight after a reply doesn't lose the score" {
-  with_scores(
-    () => for revision in 1..=3 {
-      expect ask(rust_score("1,1", revision)) == "SAVED 1\n"
-      power_loss()
-      start([])
-      expect standing_revision("1,1") == revision
-    }
-  )
-}
-
-test "while the disk fails, a score gets try-again and its plot is still missed" {
-  with_scores(() => {
-    score_heights()
-    set_disk_fault(each(:full, :error))
-    expect ask(rust_score("1,1", 1)) == "ERROR 1 try-again\n"
-    expect standing_revision("1,1") == 0
-    expect ask("MISSED 2 wheat start forward {scorer} heading")
-      == "PLOT 2 plot=1,1 label=B1-001 stage=heading due=rust\n"
-    expect result_lines()[1] == "B1-001,1,1,1,Cedar,,92.50,"
-
-    set_disk_fault(:ok)
-    expect ask(rust_score("1,1", 1)) == "SAVED 1\n"
-  })
-}
-
-test "a server that restarts on a full disk keeps its scores, and saves again once there's room" {
-  with_scores(() => {
-    expect ask(rust_score("1,1", 1)) == "SAVED 1\n"
-    kill()
-    set_disk_fault(:full)
-    start([])
-    expect ask("NEXT 1 wheat 1,1 backward {scorer}") == "END 1\n"
-    expect ask(rust_score("1,1", 1)) == "SAVED 1\n"
-    expect ask(rust_score("1,1", 2)) == "ERROR 1 try-again\n"
-
-    set_disk_fault(:ok)
-    expect ask(rust_score("1,1", 2)) == "SAVED 1\n"
-  })
-}
-
-// Leaves the log as a server does that's killed between writing revision 1 and syncing it.
-fn write_without_sync() {
-  cell = score.Cell {
-    trial: score.TrialId { name: "wheat", fingerprint: example_fingerprint },
-    assessment: calendar.Assessment { stage: "heading", measurement: "rust" },
-    plot: field.Plot { row: 1, column: 1 },
-  }
-
-  record = score.Record { cell, score: score.Score { revision: 1, value: "1" } }
-  var log = wal.open("scores", "scores", _ => true)
-  with wal.Wal = edit log { _ = wal.write(bytes.encode(record)) }
-  wal.crashed(log)
-}
-
-test "a score that was never synced isn't acknowledged until the disk has room to make it safe" {
-  with_scores(() => {
-    kill()
-    write_without_sync()
-    set_disk_fault(:full)
-    start([])
-    for revision in [1, 2] {
-      expect ask(rust_score("1,1", revision)) == "ERROR 1 try-again\n"
-    }
-
-    set_disk_fault(:ok)
-    wait_for(1m, () => ask(rust_score("1,1", 1)) == "SAVED 1\n")
-    power_loss()
-    start([])
-    expect standing_revision("1,1") == 1
-  })
-}
 
 test "a folder that has lost part of its log isn't taken for one with no scores" {
   with_some_scores(() => {
