@@ -1,15 +1,57 @@
-// These tests run the real main on a simulated network and clock.
+// A folder that has lost scores is called damaged, and a sound one never is.
 import codec
 import server/scenarios {
   checkpoint, kill, power_loss, read_file_bytes, remove_file, run_command, send_sigterm,
   set_disk_fault, start, udp_connect_to, wait_for, write_file,
 }
-import ./scenes/harness { ask, printing, recording, result_lines, scorer, with_scores }
-import ./scenes/paper { Season, play }
-import ./scenes/sample_scores { rust_score, standing_revision, with_some_scores }
-import ./scenes/trial_files { sown_tiny }
+import ./harness { ask, printing, recording, result_lines, scorer, with_scores }
+import ./paper { Season, play }
+import ./sample_scores { rust_score, standing_revision, with_some_scores }
+import ./trial_files { sown_tiny }
 
 with scenarios
+
+const tally_file = "scores/last-stop.json"
+
+fn score_three_and_stop() {
+  expect ask("SCORE 1 wheat 1,1 {scorer} heading rust 1 9") == "SAVED 1\n"
+  expect ask("SCORE 2 wheat 1,1 {scorer} heading rust 2 3") == "SAVED 2\n"
+  expect ask("SCORE 3 wheat 1,2 {scorer} heading rust 1 5") == "SAVED 3\n"
+  send_sigterm()
+}
+
+fn bytes_of(file: Str) -> List<u8> { read_file_bytes(file) else panic("it's there") }
+
+fn expect_damaged() {
+  for _ in 0..2 {
+    printed = run_command(printing)
+    expect printed.exit_code == 1 and printed.stdout == "" and printed.stderr.contains("damaged")
+    served = run_command("{recording} trial.json")
+    expect served.exit_code == 1 and served.stderr.contains("damaged")
+  }
+}
+
+fn first_rust_scores() -> List<Text> {
+  result_lines()[1..4].map(line => Text(line.cut_last(',').1 else panic("it has columns")))
+}
+
+// The log that `score_three_and_stop` left when a folder held nothing but the log's two files.
+const bare_log: List<Text> = [
+  "0a323138343231333439362031200a0a323636393031313338352031352082ba4269f48294918eb9413901836707",
+  "a444295782df277559010182df30f7fe45776865617450383234326330373962383734333136658277128d8f4768",
+  "656164696e6744727573740a0a31363032303133393930203130342082ba4269f48294918eb9413302836707a444",
+  "295782df277559010182df30f7fe45776865617450383234326330373962383734333136658277128d8f47686561",
+  "64696e6744727573740a0a3339363237303536203139342082ba4269f48294918eb9413501836707a444295782df",
+  "277559020182df30f7fe45776865617450383234326330373962383734333136658277128d8f4768656164696e67",
+  "44727573740a0a34303934353639303130203d3238320a",
+]
+
+fn write_bare_folder() {
+  var log = codec.from_hex(bare_log.join("")) else panic("it's hex")
+  log.grow_to(69_632, 0)
+  write_file("scores/scores.0", log)
+  write_file("scores/scores.1", "\n{"-".repeat(62)}\n")
+}
 
 test "a folder that has lost part of its log isn't taken for one with no scores" {
   with_some_scores(() => {
@@ -30,24 +72,6 @@ test "a damaged log is exit code 1, for the server and the results" {
     expect run_command("{recording} trial.json").exit_code == 1
     expect run_command(printing).exit_code == 1
   })
-}
-
-fn score_three_and_stop() {
-  expect ask("SCORE 1 wheat 1,1 {scorer} heading rust 1 9") == "SAVED 1\n"
-  expect ask("SCORE 2 wheat 1,1 {scorer} heading rust 2 3") == "SAVED 2\n"
-  expect ask("SCORE 3 wheat 1,2 {scorer} heading rust 1 5") == "SAVED 3\n"
-  send_sigterm()
-}
-
-fn bytes_of(file: Str) -> List<u8> { read_file_bytes(file) else panic("it's there") }
-
-fn expect_damaged() {
-  for _ in 0..2 {
-    printed = run_command(printing)
-    expect printed.exit_code == 1 and printed.stdout == "" and printed.stderr.contains("damaged")
-    served = run_command("{recording} trial.json")
-    expect served.exit_code == 1 and served.stderr.contains("damaged")
-  }
 }
 
 test "a log that's cut short after a clean stop is damaged, every time" {
@@ -112,44 +136,26 @@ test "after a clean stop, a log that loses its end gives every score or exit cod
   })
 }
 
-// The log that `score_three_and_stop` left when a folder held nothing but the log's two files.
-const bare_log: List<Text> = [
-  "0a323138343231333439362031200a0a323636393031313338352031352082ba4269f48294918eb9413901836707",
-  "a444295782df277559010182df30f7fe45776865617450383234326330373962383734333136658277128d8f4768",
-  "656164696e6744727573740a0a31363032303133393930203130342082ba4269f48294918eb9413302836707a444",
-  "295782df277559010182df30f7fe45776865617450383234326330373962383734333136658277128d8f47686561",
-  "64696e6744727573740a0a3339363237303536203139342082ba4269f48294918eb9413501836707a444295782df",
-  "277559020182df30f7fe45776865617450383234326330373962383734333136658277128d8f4768656164696e67",
-  "44727573740a0a34303934353639303130203d3238320a",
-]
-
-fn write_bare_folder() {
-  var log = codec.from_hex(bare_log.join("")) else panic("it's hex")
-  log.grow_to(69_632, 0)
-  write_file("scores/scores.0", log)
-  write_file("scores/scores.1", "\n{"-".repeat(62)}\n")
-}
-
-fn first_rust_scores() -> List<Text> {
-  result_lines()[1..4].map(line => Text(line.cut_last(',').1 else panic("it has columns")))
-}
-
-test "neither a running server nor a crash makes a folder damaged, even one with only its log" {
+test "a folder is damaged if its log is gone, or is another that's as long" {
   with_scores(() => {
-    if each(true, false) {
-      score_three_and_stop()
-    } else {
-      kill()
-      write_bare_folder()
-    }
+    for revision in 1..=3 { expect ask(rust_score("1,1", revision)) == "SAVED 1\n" }
 
-    start([])
-    expect ask("SCORE 4 wheat 1,3 {scorer} heading rust 1 7") == "SAVED 4\n"
-    expect first_rust_scores() == ["3", "5", "7"]
-    kill()
-    expect first_rust_scores() == ["3", "5", "7"]
-    start([])
-    expect ask("SCORE 5 wheat 1,3 {scorer} heading rust 1 8") == "CONFLICT 5 revision=1 value=7\n"
+    send_sigterm()
+    for file in ["scores/scores.0", "scores/scores.1"] { remove_file(file) }
+
+    if each(true, false) { write_bare_folder() }
+    expect_damaged()
+  })
+}
+
+test "a tally that's cut short isn't taken for a smaller one, or for none" {
+  with_scores(trial: sown_tiny(), () => {
+    score_three_and_stop()
+    whole = bytes_of(tally_file)
+    for size in 0..whole.trim_end().size {
+      write_file(tally_file, whole[..size])
+      expect_damaged()
+    }
   })
 }
 
@@ -163,8 +169,6 @@ test "a folder with only its log is protected from its next clean stop" {
     expect_damaged()
   })
 }
-
-const tally_file = "scores/last-stop.json"
 
 test "a damaged folder is left as it is, and gives the scores that remain once its tally is removed" {
   with_scores(() => {
@@ -206,26 +210,22 @@ test "a log that was rewritten after a crash, and then cut, gives its scores to 
   })
 }
 
-test "a folder is damaged if its log is gone, or is another that's as long" {
+test "neither a running server nor a crash makes a folder damaged, even one with only its log" {
   with_scores(() => {
-    for revision in 1..=3 { expect ask(rust_score("1,1", revision)) == "SAVED 1\n" }
-
-    send_sigterm()
-    for file in ["scores/scores.0", "scores/scores.1"] { remove_file(file) }
-
-    if each(true, false) { write_bare_folder() }
-    expect_damaged()
-  })
-}
-
-test "a tally that's cut short isn't taken for a smaller one, or for none" {
-  with_scores(trial: sown_tiny(), () => {
-    score_three_and_stop()
-    whole = bytes_of(tally_file)
-    for size in 0..whole.trim_end().size {
-      write_file(tally_file, whole[..size])
-      expect_damaged()
+    if each(true, false) {
+      score_three_and_stop()
+    } else {
+      kill()
+      write_bare_folder()
     }
+
+    start([])
+    expect ask("SCORE 4 wheat 1,3 {scorer} heading rust 1 7") == "SAVED 4\n"
+    expect first_rust_scores() == ["3", "5", "7"]
+    kill()
+    expect first_rust_scores() == ["3", "5", "7"]
+    start([])
+    expect ask("SCORE 5 wheat 1,3 {scorer} heading rust 1 8") == "CONFLICT 5 revision=1 value=7\n"
   })
 }
 
