@@ -2,12 +2,14 @@
 import codec
 import server/scenarios {
   checkpoint, kill, power_loss, read_file_bytes, remove_file, run_command, send_sigterm,
-  set_disk_fault, start, udp_connect_to, wait_for, write_file,
+  set_disk_fault, start, start_command, udp_connect_to, wait_for, write_file,
 }
-import ./harness { ask, printing, recording, result_lines, scorer, with_scores }
+import ./harness {
+  ask, printing, recording, result_lines, scorer, start_and_connect, with_files, with_scores,
+}
 import ./paper { Season, play }
 import ./sample_scores { rust_score, standing_revision, with_some_scores }
-import ./trial_files { sown_tiny }
+import ./trial_files { example, set_name, set_sown, sown_example, sown_tiny }
 
 with scenarios
 
@@ -274,5 +276,45 @@ test "whatever fails as the server stops and starts, the folder isn't damaged" {
     expect result_lines()[1].ends_with(",,2")
     start([])
     expect standing_revision("1,1") == 2
+  })
+}
+
+test "a folder that has lost one trial's score is damaged for every trial" {
+  wheat = sown_example()
+  reseeded = example.replace("2f6c1d0a9b8e47c3a5d4e1f07b39c862", "another-seed-for-barley")
+  barley = set_sown(set_name(reseeded, "barley"), "8a7e4832bfb41f6f")
+  arguments = "{recording} wheat.json barley.json"
+  with_files([("wheat.json", wheat), ("barley.json", barley)], arguments: arguments, () => {
+    start_and_connect()
+    expect ask("SCORE 1 wheat 1,1 {scorer} heading rust 1 9") == "SAVED 1\n"
+    expect ask("SCORE 2 barley 1,1 {scorer} heading rust 01 4") == "SAVED 2\n"
+    expect ask("SCORE 3 barley 1,1 {scorer} heading rust 1 4") == "SAVED 3\n"
+    send_sigterm()
+    expect result_lines("wheat.json")[1] == "B1-001,1,1,1,Cedar,,,9"
+    expect result_lines("barley.json")[1] == "B1-001,1,1,1,Birch Gold,,,4"
+
+    write_file("scores/scores.0", bytes_of("scores/scores.0")[..150])
+    for file in ["wheat.json", "barley.json"] {
+      expect run_command("--results --scores scores {file}").exit_code == 1
+    }
+
+    remove_file(tally_file)
+    expect result_lines("wheat.json")[1] == "B1-001,1,1,1,Cedar,,,9"
+    expect result_lines("barley.json")[1] == "B1-001,1,1,1,Birch Gold,,,"
+  })
+}
+
+test "Ctrl-C is a clean stop too" {
+  trial = sown_example()
+  with_files([("trial.json", trial)], () => {
+    server = start_command("{recording} trial.json")
+    wait_for(1m, () => server.stdout().contains("listening"))
+    udp_connect_to("handheld", 8090)
+    expect ask("SCORE 1 wheat 1,1 {scorer} heading rust 1 9") == "SAVED 1\n"
+    server.signal(:int)
+    expect server.wait_for_exit(1m) == 0 and read_file_bytes(tally_file) is not none
+
+    write_file("scores/scores.0", bytes_of("scores/scores.0")[..50])
+    expect_damaged()
   })
 }

@@ -1,9 +1,11 @@
 // What's due: MISSED, and a measurement that a stage lists twice.
 import server/scenarios { move_clock }
-import ./harness { ask, manager, result_lines, scorer, scorer_key, with_scores }
+import ./harness {
+  ask, manager, refusal_of, result_lines, scorer, scorer_key, with_scores, with_server,
+}
 import ./paper { Trait }
 import ./sample_scores { score_and_correct, score_heights }
-import ./trial_files { set_heading, sown_example, sown_tiny }
+import ./trial_files { example, set_heading, sown_example, sown_tiny }
 
 with scenarios
 
@@ -82,4 +84,14 @@ test "what's due is one score for each column of the results, in their order" (l
       expect ask("SCORE 1 wheat 1,1 {scorer} heading {column} 1 5") == "SAVED 1\n"
     }
   })
+}
+
+test "repeats count toward a stage's limit of 32 measurements" {
+  with_server(trial: set_heading(example, List.filled(32, Text("rust"))), () => {
+    expect ask("NEXT 1 wheat start forward {scorer} heading")
+      == "PLOT 1 plot=1,1 label=B1-001 stage=heading due=rust\n"
+  })
+
+  expect refusal_of(set_heading(example, List.filled(33, Text("rust"))))
+    .contains("can't have more than 32 measurements")
 }

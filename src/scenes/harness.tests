@@ -54,8 +54,8 @@ pub fn restart_with(trial: Str) {
 
 pub const printing = "SCORER_KEY= MANAGER_KEY= --results --scores scores trial.json"
 
-pub fn result_lines() -> List<Text> {
-  ended = run_command(printing)
+pub fn result_lines(file: Str = "trial.json") -> List<Text> {
+  ended = run_command(printing.replace("trial.json", file))
   expect ended.exit_code == 0
   ended.stdout.lines().map(line => Text(line))
 }

@@ -1,10 +1,10 @@
 // --results: the sowing plan, its columns, and the scores in them.
-import server/scenarios { write_file }
+import server/scenarios { run_command, send_sigterm, write_file }
 import ./harness {
-  ask, command_on, has_all, refusal_of, restart_with, result_lines, scorer, with_scores,
+  ask, command_on, has_all, printing, refusal_of, restart_with, result_lines, scorer, with_scores,
 }
 import ./sample_scores { score_and_correct, score_heights, with_some_scores }
-import ./trial_files { example, renamed, set_heading, set_sown, sown_example }
+import ./trial_files { example, renamed, set_heading, set_name, set_sown, sown_example }
 
 with scenarios
 
@@ -99,4 +99,25 @@ test "the results need their folder to exist, and to be readable" {
   }
 
   expect command_on(example, "--results --scores . trial.json") == command_on(example)
+}
+
+test "a trial that's renamed has no scores, and one with new dates keeps them, with no warning" {
+  with_scores(() => {
+    expect ask("SCORE 1 wheat 1,1 {scorer} heading rust 1 9") == "SAVED 1\n"
+    send_sigterm()
+    for (trial, first_plot) in [
+      (set_name(sown_example(), "wheat27"), "B1-001,1,1,1,Cedar,,,"),
+      (sown_example().replace("2027-", "2028-"), "B1-001,1,1,1,Cedar,,,9"),
+    ] {
+      write_file("trial.json", trial)
+      ended = run_command(printing)
+      expect ended.exit_code == 0 and ended.stderr == "" and ended.stdout.lines()[1] == first_plot
+    }
+  })
+}
+
+test "a name like a formula is printed as it is" {
+  ended = command_on(renamed("=1+1"))
+  expect ended.exit_code == 0
+    and ended.stdout.lines().count(line => line.ends_with(",=1+1,,,")) == 4
 }

@@ -9,7 +9,7 @@ import ./harness {
 }
 import ./sample_scores { score_and_correct, with_some_scores }
 import ./trial_files {
-  another_layout, example, example_fingerprint, set_sown, sown_example, sown_tiny,
+  another_layout, example, example_fingerprint, set_name, set_sown, sown_example, sown_tiny,
 }
 
 with scenarios
@@ -106,7 +106,7 @@ test "another layout can't take a name that has scores, and leaves them alone un
       }
     }
 
-    write_file("trial.json", resown.replace(`"wheat"`, `"wheat28"`))
+    write_file("trial.json", set_name(resown, "wheat28"))
     start([])
     expect result_lines()[1..].all(line => line.ends_with(",,,"))
     expect ask("SCORE 1 wheat28 1,1 {scorer} heading rust 1 8") == "SAVED 1\n"

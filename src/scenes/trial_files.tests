@@ -36,6 +36,8 @@ pub const tiny_fingerprint = "6bbca07f91196755"
 
 pub fn sown_tiny() -> Text { set_sown(tiny, tiny_fingerprint) }
 
+pub fn set_name(trial: Str, name: Str) -> Text { trial.replace(`"wheat"`, "\"{name}\"") }
+
 pub fn set_sown(trial: Str, fingerprint: Str) -> Text {
   trial.replace(`"field"`, "\"sown\": \"{fingerprint}\", \"field\"")
 }
