@@ -5,15 +5,13 @@
 // --results, it prints one trial's results instead.
 import cli
 import net
-import serving
 import settings
-import tasks
 import unicode
 import server/config
 import server/wal
 import ./access
 import ./design { Design, Duplicate }
-import ./desk { Desk, Front }
+import ./desk { Desk }
 import ./layout
 import ./ledger { Ledger }
 import ./office { Office }
@@ -21,6 +19,7 @@ import ./results
 import ./score { Book }
 import ./spelling
 import ./trial { Trial }
+import ./udp_loop
 import ./warning
 
 // Nothing is sent but the desk's answers, so the claims about those cover every datagram.
@@ -36,8 +35,6 @@ claim never uses wal.BlockingLog.append except [Ledger.submit]
 // No folder is served from until its fingerprints have been checked.
 claim never uses ledger.open except [open_ledger]
 
-const max_request_size = 512
-
 // Tells handhelds which plot of a crop trial comes next, and records their scores.
 data Options {
   listen: net.Address?,    // where handhelds send their requests
@@ -47,8 +44,6 @@ data Options {
 }
 
 Options is cli.Cli { trials as "TRIAL" }
-
-data Datagram { sender: net.Peer, bytes: List<u8> }
 
 // With one seed, a label would stand for the same variety in two trials. It's too late to change
 // that once both are sown.
@@ -205,58 +200,10 @@ fn open_ledger(folder: Path, trials: Map<Text, Trial>) -> Ledger {
   kept
 }
 
-fn next_datagram(socket: net.Socket) -> tasks.Next<Datagram> {
-  var bytes = List<u8>()
-  match Udp.receive(socket, edit bytes, max_request_size) {
-    :ok(_, sender) => :ok(Datagram { sender, bytes })
-    :refused | :timed_out => :not_yet
-    :closed | :canceled | :malformed => :done
-  }
-}
-
-// Returns true if it was canceled, and false if the socket failed.
-fn serve(socket: net.Socket) -> Bool {
-  tasks.workers<Datagram>(
-    limits: tasks.request_limits,
-    () => next_datagram(socket),
-    datagram => {
-      // A handheld is sent only the desk's answer to its own datagram, at the clock's time.
-      claim before Udp.reply(_, to, bytes) {
-        identical(to, datagram.sender)
-          and any Front.answer(asked, now) returned some(line) {
-            asked == datagram.bytes
-              and bytes == line.bytes
-              and any Clock.now() returned read_at { now == read_at }
-          }
-      }
-
-      reply = Front.answer(datagram.bytes, Clock.now()) else return
-
-      // A handheld asks again if its reply is lost.
-      _ = Udp.reply(socket, datagram.sender, reply)
-    },
-  )
-  tasks.is_canceled()
-}
-
 fn run_server(address: net.Address, folder: cli.File?, files: [cli.File]) {
   served = Office { keys: access.keys_from_env(), trials: load_trials(files) }
   kept = if folder is some(named) { open_ledger(named.path(), served.trials) } else { none }
-  _serving = serving.begin()
-  socket = net.listen_udp(address.host, address.port)
-  Console.line("listening on {address}")
-  with Front = Desk { office: served, ledger: kept } {
-    was_told_to_stop = tasks.cancel_when(() => serve(socket), repair_until_told_to_stop)
-    if not was_told_to_stop { fail config.exit_error(1, "the socket failed") }
-    if Front.take_ledger() is some(finished) { finished.close() }
-  }
-}
-
-fn repair_until_told_to_stop() {
-  tasks.cancel_when(
-    () => while tasks.sleep(1s) is :woke { Front.repair() },
-    () => { _ = Signal.wait_for_term() },
-  )
+  udp_loop.run(address, Desk { office: served, ledger: kept })
 }
 
 fn print_results(folder: cli.File?, trials: [cli.File]) {
