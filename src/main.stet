@@ -6,18 +6,16 @@
 import cli
 import net
 import settings
-import unicode
 import server/config
 import server/wal
 import ./access
-import ./design { Design, Duplicate }
+import ./admission
+import ./design { Design }
 import ./desk { Desk }
-import ./layout
 import ./ledger { Ledger }
 import ./office { Office }
 import ./results
 import ./score { Book }
-import ./spelling
 import ./trial { Trial }
 import ./udp_loop
 import ./warning
@@ -45,32 +43,10 @@ data Options {
 
 Options is cli.Cli { trials as "TRIAL" }
 
-// With one seed, a label would stand for the same variety in two trials. It's too late to change
-// that once both are sown.
-spec fn may_run_together(a: Design, b: Design) -> Bool {
-  a.seed != b.seed or (a.sown is not none and b.sown is not none)
-}
-
 spec fn may_all_run_together(trials: Map<Text, Trial>) -> Bool {
   every name, one in trials {
     every other_name, other in trials {
-      name == other_name or may_run_together(one.layout.design, other.layout.design)
-    }
-  }
-}
-
-spec fn lists_each_variety_once(given: Design) -> Bool {
-  every later, entry in given.entries {
-    every earlier in 0..later {
-      spelling.key(given.entries[earlier].name) != spelling.key(entry.name)
-    }
-  }
-}
-
-spec fn differs_beyond_case(given: Design) -> Bool {
-  every later, entry in given.entries {
-    every earlier in 0..later {
-      unicode.name_key(given.entries[earlier].name) != unicode.name_key(entry.name)
+      name == other_name or admission.may_run_together(one.layout.design, other.layout.design)
     }
   }
 }
@@ -81,13 +57,7 @@ fn load_trials(files: [cli.File]) -> Map<Text, Trial> {
   // Each trial is served under its own name, and none skips the checks.
   claim if succeeds {
     every name, served in result {
-      given = served.layout.design
-      given.name == name
-        and given.giveaway() is none
-        and given.giveaway_note() is none
-        and differs_beyond_case(given)
-        and (given.sown is not none or lists_each_variety_once(given))
-        and (given.sown is none or given.sown == served.layout.fingerprint())
+      served.layout.design.name == name and admission.is_sound(served)
     }
   }
 
@@ -99,94 +69,30 @@ fn load_trials(files: [cli.File]) -> Map<Text, Trial> {
   if files.is_empty() { fail config.exit_error(2, "name at least one trial's file") }
   var trials = Map<Text, Trial>()
   for file in files {
-    given = settings.json_file<Design>(file.path())
-    if trials.has(given.name) {
-      fail config.exit_error(2, "two trials are named {given.name}")
-    }
-
-    for _, earlier in trials { check_seeds(given, earlier.layout.design) }
-
-    prove every _, earlier in trials { may_run_together(given, earlier.layout.design) }
-
-    served = lay_out(given)
+    served = load_trial(file, trials)
     Console.line(
-      "trial {given.name}: blocks={served.layout.block_count} plots={served.layout.plantings.size} fingerprint={served.id.fingerprint}"
+      "trial {served.id.name}: blocks={served.layout.block_count} plots={served.layout.plantings.size} fingerprint={served.id.fingerprint}"
     )
-    trials[given.name] = served
+    trials[served.id.name] = served
   }
 
   trials
 }
 
-fn check_seeds(given: Design, earlier: Design) {
-  claim succeeds == may_run_together(given, earlier)
-
-  if given.seed != earlier.seed { return }
-  if given.sown is none or earlier.sown is none {
-    fail config.exit_error(
-      2,
-      "{given.name} has the same seed as {earlier.name}: give a new one to a trial that isn't in the ground yet, or if both are, set sown in each",
-    )
+// Reads a trial that's to be served beside the earlier ones, and warns of it.
+fn load_trial(file: cli.File, earlier: Map<Text, Trial>) -> Trial {
+  claim if succeeds {
+    admission.is_sound(result) and admission.may_join(result.layout.design, earlier)
   }
 
-  Log.line("{given.name} was sown with the same seed as {earlier.name}, so each unblinds the other")
-}
+  claim if succeeds { warning.log_all(result.layout.design) returned _ }
 
-pub fn lay_out(given: Design) -> Trial {
-  claim if succeeds { result.layout.design == given and given.giveaway() is none }
-  claim if succeeds { given.giveaway_note() is none }
-  claim if succeeds and given.sown is some(sown) { result.layout.fingerprint() == sown }
-  claim if succeeds { differs_beyond_case(given) }
-  claim if succeeds and given.sown is none { lists_each_variety_once(given) }
-  claim if succeeds { warning.log_all(given) returned _ }
-
-  if given.plain_duplicate() is some(Duplicate { first, again }) {
-    fail config.exit_error(
-      2,
-      "{given.name}: names a variety twice, as {first} and {again}: remove one",
-    )
-  }
-
-  if given.giveaway() is some((word, variety)) {
-    fail config.exit_error(
-      2,
-      "{given.name}: scorers would be sent {word}, which names a variety ({variety})",
-    )
-  }
-
-  if given.giveaway_note() is some((note, variety)) {
-    fail config.exit_error(
-      2,
-      "{given.name}: scorers would be sent {note.text}, which names a variety ({variety}): reword the note for {note.place()}",
-    )
-  }
-
-  laid_out = layout.derive(given) catch problem {
-    fail config.exit_error(2, "{given.name}: {problem}")
-  }
-
-  if given.sown is none and given.duplicates().first() is some(duplicate) {
-    fail config.exit_error(
-      2,
-      "{given.name}: {duplicate}: remove one, or if the trial is already in the ground, set sown to {laid_out.fingerprint()}",
-    )
-  }
-
-  served = Trial(laid_out) catch problem { fail config.exit_error(2, "{given.name}: {problem}") }
+  given = settings.json_file<Design>(file.path())
+  admission.check_beside(given, earlier)
+  warning.log_shared_seeds(given, earlier)
+  served = admission.admit(given)
   warning.log_all(given)
   served
-}
-
-// Scores that were given in another layout would be put beside the wrong varieties.
-fn check_fingerprint(given: Trial, book: Book) {
-  claim succeeds == (book.rival_of(given.id) is none)
-
-  if book.rival_of(given.id) is some(rival) {
-    fail config.exit_error(
-      2,
-      "{rival.name} has scores for the layout {rival.fingerprint}: restore that layout, or give this trial another name",
-    )
-  }
 }
 
 fn open_ledger(folder: Path, trials: Map<Text, Trial>) -> Ledger {
@@ -195,7 +101,7 @@ fn open_ledger(folder: Path, trials: Map<Text, Trial>) -> Ledger {
   }
 
   kept = ledger.open(folder)
-  for _, given in trials { check_fingerprint(given, kept.book) }
+  for _, given in trials { admission.check_fingerprint(given, kept.book) }
 
   kept
 }
@@ -211,9 +117,9 @@ fn print_results(folder: cli.File?, trials: [cli.File]) {
   claim before results.print(printed, book) { book.rival_of(printed.id) is none }
 
   [file] = trials else fail config.exit_error(2, "--results takes exactly one trial's file")
-  given = lay_out(settings.json_file<Design>(file.path()))
+  given = load_trial(file, earlier: Map())
   book = if folder is some(named) { ledger.read(named.path()) } else { Book() }
-  check_fingerprint(given, book)
+  admission.check_fingerprint(given, book)
   results.print(given, book)
 }
 

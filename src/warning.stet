@@ -1,8 +1,9 @@
-// What the office should hear about a trial that's served all the same.
+// Every warning that the office can get about a trial that's served all the same.
 import ./calendar { Stage }
 import ./design { Design, Duplicate, Entry, Height, Variety }
 import ./note { Note }
 import ./spelling { Clue }
+import ./trial { Trial }
 import ./word { Word }
 
 // The name of a stage or a measurement, and a variety that it has a part of.
@@ -10,8 +11,23 @@ data Hint { word: Word, variety: Variety }
 
 data NoteHint { note: Note, variety: Variety }
 
-type Warning = entered_twice(Duplicate) | hinted(Hint) | noted(NoteHint) | alone(Entry)
+type Warning =
+  | same_seed(earlier: Word)
+  | entered_twice(Duplicate)
+  | hinted(Hint)
+  | noted(NoteHint)
+  | alone(Entry)
 
+// Only trials that are both sown are let in with one seed.
+pub fn log_shared_seeds(given: Design, earlier: Map<Text, Trial>) uses Log {
+  for _, other in earlier {
+    if other.layout.design.seed == given.seed {
+      Log.line(Warning.same_seed(other.id.name).message(given.name))
+    }
+  }
+}
+
+// Logs all the warnings that are about this trial alone.
 pub fn log_all(given: Design) uses Log {
   // Each warning is logged once, and nothing else is.
   claim Log.line.calls.map(call => call.args.s) == messages(given)
@@ -176,6 +192,8 @@ fn variety_in(text: Str, varieties: Map<Clue, Variety>) -> Variety? {
 
 fn Warning.message(self, trial: Word) -> LogLine {
   match self {
+    :same_seed(earlier) =>
+      "{trial} was sown with the same seed as {earlier}, so each unblinds the other"
     :entered_twice(duplicate) =>
       "warning: {trial}: {duplicate}, so it was sown more than once in each block"
     :hinted(Hint { word, variety }) =>

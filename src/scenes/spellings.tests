@@ -1,8 +1,8 @@
 // A variety that's entered twice: when that's refused, and when `sown` excuses it.
 import unicode
 import server/scenarios
+import ../admission
 import ../design { Design, Entries, Entry, Variety }
-import ../main
 import ./harness { has_all, refusal_by_both, refusal_of, warnings_of }
 import ./trial_files { example_fingerprint, four_blocks, renamed, set_sown }
 
@@ -131,7 +131,7 @@ fn meant(typing: [Keystroke]) -> List<(Glyph, Bool)> {
 
 fn starts_with_both(first: Variety, second: Variety) -> Bool {
   entries = Entries([first, second].map(name => Entry { name, height: :medium }))
-  _ = main.lay_out(Design {
+  _ = admission.admit(Design {
     name: "drawn",
     seed: "0123456789abcdef",
     entries,
