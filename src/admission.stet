@@ -4,8 +4,9 @@ import unicode
 import server/config
 import ./design { Design, Duplicate }
 import ./layout { Layout }
+import ./names/giveaways
+import ./names/spelling
 import ./score { Book }
-import ./spelling
 import ./trial { Trial }
 
 // With one seed, a label would stand for the same variety in two trials. It's too late to change
@@ -56,8 +57,8 @@ spec fn differs_beyond_case(given: Design) -> Bool {
 // Says that a trial has passed each of `admit`'s checks that its type doesn't already promise.
 pub spec fn is_sound(served: Trial) -> Bool {
   given = served.layout.design
-  given.giveaway() is none
-    and given.giveaway_note() is none
+  giveaways.in_stages(given) is none
+    and giveaways.in_notes(given) is none
     and differs_beyond_case(given)
     and (given.sown is not none or lists_each_variety_once(given))
     and (given.sown is none or given.sown == served.layout.fingerprint())
@@ -88,13 +89,15 @@ fn check_plain_duplicates(given: Design) {
 }
 
 fn check_giveaways(given: Design) {
-  claim if succeeds { given.giveaway() is none and given.giveaway_note() is none }
+  claim if succeeds {
+    giveaways.in_stages(given) is none and giveaways.in_notes(given) is none
+  }
 
-  if given.giveaway() is some((word, variety)) {
+  if giveaways.in_stages(given) is some((word, variety)) {
     fail refusal("{given.name}: scorers would be sent {word}, which names a variety ({variety})")
   }
 
-  if given.giveaway_note() is some((note, variety)) {
+  if giveaways.in_notes(given) is some((note, variety)) {
     fail refusal(
       "{given.name}: scorers would be sent {note.text}, which names a variety ({variety}): reword the note for {note.place()}"
     )

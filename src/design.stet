@@ -3,8 +3,8 @@ import json { Json }
 import unicode
 import ./calendar { Calendar }
 import ./field { Row }
+import ./names/spelling
 import ./note { Note }
-import ./spelling
 import ./word { Word, is_one_line }
 
 // Anyone who guessed the seed could work out the whole layout.
@@ -85,44 +85,4 @@ fn duplicates_by(entries: [Entry], key_of: fn(Str) -> Text) -> List<Duplicate> {
   }
 
   found
-}
-
-// Scorers are sent the names of stages and measurements, so returns one that names a variety, if
-// there is one, with that variety.
-pub fn Design.giveaway(self) -> (Word, Variety)? {
-  varieties = hidden_names(@entries)
-  for stage in @stages {
-    for word in [stage.name] + stage.measurements {
-      if variety_named(word, varieties) is some(variety) { return (word, variety) }
-    }
-  }
-
-  none
-}
-
-// Scorers are sent notes too, so returns one that names a variety, wherever that grows.
-pub fn Design.giveaway_note(self) -> (Note, Variety)? {
-  varieties = hidden_names(@entries)
-  for note in @notes {
-    if variety_named(note.text, varieties) is some(variety) { return (note, variety) }
-  }
-
-  none
-}
-
-fn variety_named(text: Str, varieties: Map<Text, Variety>) -> Variety? {
-  varieties.get(try spelling.find_name(text, name => varieties.has(name)))
-}
-
-// Finds each variety by its unaccented names. One that's only a number doesn't count, since stages
-// and notes often have numbers.
-fn hidden_names(entries: [Entry]) -> Map<Text, Variety> {
-  var varieties = Map<Text, Variety>()
-  for entry in entries {
-    for name in spelling.unaccented(entry.name) {
-      if name.to_u64() is none { varieties[name] = entry.name }
-    }
-  }
-
-  varieties
 }

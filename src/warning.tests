@@ -1,5 +1,8 @@
 import system { FakeLog }
-import ./design { Entries }
+import ./calendar { Stage }
+import ./design { Entries, Variety }
+import ./names/giveaways
+import ./note { Note }
 
 with Log = FakeLog {}
 
@@ -167,7 +170,7 @@ test "no name of four letters or digits is copied into a note in silence" (name:
       notes: [Note { row: 1, column: 2, text }],
     }
 
-    expect given.giveaway_note() is not none or warnings_of_note(variety, text) == 1
+    expect giveaways.in_notes(given) is not none or warnings_of_note(variety, text) == 1
   }
 }
 
