@@ -7,6 +7,7 @@ import ./layout { Layout }
 import ./names/giveaways
 import ./names/spelling
 import ./score { Book }
+import ./sent { Leak }
 import ./trial { Trial }
 
 // With one seed, a label would stand for the same variety in two trials. It's too late to change
@@ -57,8 +58,7 @@ spec fn differs_beyond_case(given: Design) -> Bool {
 // Says that a trial has passed each of `admit`'s checks that its type doesn't already promise.
 pub spec fn is_sound(served: Trial) -> Bool {
   given = served.layout.design
-  giveaways.in_stages(given) is none
-    and giveaways.in_notes(given) is none
+  giveaways.first_in(given) is none
     and differs_beyond_case(given)
     and (given.sown is not none or lists_each_variety_once(given))
     and (given.sown is none or given.sown == served.layout.fingerprint())
@@ -89,19 +89,13 @@ fn check_plain_duplicates(given: Design) {
 }
 
 fn check_giveaways(given: Design) {
-  claim if succeeds {
-    giveaways.in_stages(given) is none and giveaways.in_notes(given) is none
-  }
+  claim if succeeds { giveaways.first_in(given) is none }
 
-  if giveaways.in_stages(given) is some((word, variety)) {
-    fail refusal("{given.name}: scorers would be sent {word}, which names a variety ({variety})")
-  }
-
-  if giveaways.in_notes(given) is some((note, variety)) {
-    fail refusal(
-      "{given.name}: scorers would be sent {note.text}, which names a variety ({variety}): reword the note for {note.place()}"
-    )
-  }
+  Leak { source, variety } = giveaways.first_in(given) else return
+  fail refusal(match source {
+    :word(word) => "{given.name}: scorers would be sent {word}, which names a variety ({variety})"
+    :note(note) => "{given.name}: scorers would be sent {note.text}, which names a variety ({variety}): reword the note for {note.place()}"
+  })
 }
 
 fn check_other_duplicates(laid_out: Layout) {

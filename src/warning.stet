@@ -1,15 +1,11 @@
 // Every warning that the office can get about a trial that's served all the same.
 import ./design { Design, Duplicate, Entry, Height }
-import ./names/hints { Hint, NoteHint }
+import ./names/hints
+import ./sent { Leak }
 import ./trial { Trial }
 import ./word { Word }
 
-type Warning =
-  | same_seed(earlier: Word)
-  | entered_twice(Duplicate)
-  | hinted(Hint)
-  | noted(NoteHint)
-  | alone(Entry)
+type Warning = same_seed(earlier: Word) | entered_twice(Duplicate) | hinted(Leak) | alone(Entry)
 
 // Only trials that are both sown are let in with one seed.
 pub fn log_shared_seeds(given: Design, earlier: Map<Text, Trial>) uses Log {
@@ -40,12 +36,8 @@ fn warnings_for(given: Design) -> List<Warning> {
     result.has(:entered_twice(duplicate)) == given.duplicates().has(duplicate)
   }
 
-  claim every hint: Hint {
-    result.count_of(:hinted(hint)) == hints.in_stages(given.stages, given.entries).count_of(hint)
-  }
-
-  claim every hint: NoteHint {
-    result.count_of(:noted(hint)) == hints.in_notes(given.notes, given.entries).count_of(hint)
+  claim every hint: Leak {
+    result.count_of(:hinted(hint)) == hints.all_in(given).count_of(hint)
   }
 
   claim every entry: Entry {
@@ -53,8 +45,7 @@ fn warnings_for(given: Design) -> List<Warning> {
   }
 
   given.duplicates().map(duplicate => Warning.entered_twice(duplicate))
-    + hints.in_stages(given.stages, given.entries).map(hint => Warning.hinted(hint))
-    + hints.in_notes(given.notes, given.entries).map(hint => Warning.noted(hint))
+    + hints.all_in(given).map(hint => Warning.hinted(hint))
     + loners(given.entries).map(entry => Warning.alone(entry))
 }
 
@@ -79,9 +70,9 @@ fn Warning.message(self, trial: Word) -> LogLine {
       "{trial} was sown with the same seed as {earlier}, so each unblinds the other"
     :entered_twice(duplicate) =>
       "warning: {trial}: {duplicate}, so it was sown more than once in each block"
-    :hinted(Hint { word, variety }) =>
+    :hinted(Leak { source: :word(word), variety }) =>
       "warning: {trial}: scorers are sent {word}, which has part of the name {variety}"
-    :noted(NoteHint { note, variety }) => "warning: {trial}: scorers are sent the note for {note.place()}, which has part of the name {variety}"
+    :hinted(Leak { source: :note(note), variety }) => "warning: {trial}: scorers are sent the note for {note.place()}, which has part of the name {variety}"
     :alone(Entry { name, height }) =>
       "warning: {trial}: {name} is the only {height.name} variety, so scorers can recognize it"
   }

@@ -170,7 +170,7 @@ test "no name of four letters or digits is copied into a note in silence" (name:
       notes: [Note { row: 1, column: 2, text }],
     }
 
-    expect giveaways.in_notes(given) is not none or warnings_of_note(variety, text) == 1
+    expect giveaways.first_in(given) is not none or warnings_of_note(variety, text) == 1
   }
 }
 

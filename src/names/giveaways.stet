@@ -4,28 +4,14 @@
 // variety if one part, or one run of neighboring pieces, spells that variety's whole name.
 import unicode
 import ../design { Design, Entry, Variety }
-import ../note { Note }
-import ../word { Word }
+import ../sent { Leak }
 import ./parts
 
-// Scorers are sent the names of stages and measurements, so returns one that names a variety, if
-// there is one, with that variety.
-pub fn in_stages(given: Design) -> (Word, Variety)? {
-  varieties = hidden_names(given.entries)
-  for stage in given.stages {
-    for word in [stage.name] + stage.measurements {
-      if variety_named(word, varieties) is some(variety) { return (word, variety) }
-    }
-  }
-
-  none
-}
-
-// Scorers are sent notes too, so returns one that names a variety, wherever that grows.
-pub fn in_notes(given: Design) -> (Note, Variety)? {
-  varieties = hidden_names(given.entries)
-  for note in given.notes {
-    if variety_named(note.text, varieties) is some(variety) { return (note, variety) }
+// Returns the first text that names one of the trial's varieties, wherever that grows.
+pub fn first_in(given: Design) -> Leak? {
+  varieties = varieties_by_name(given.entries)
+  for source in sent.texts_of(given) {
+    if variety_named(source.text(), varieties) is some(variety) { return Leak { source, variety } }
   }
 
   none
@@ -37,7 +23,7 @@ fn variety_named(text: Str, varieties: Map<Text, Variety>) -> Variety? {
 
 // Finds each variety by its unaccented names. One that's only a number doesn't count, since stages
 // and notes often have numbers.
-fn hidden_names(entries: [Entry]) -> Map<Text, Variety> {
+fn varieties_by_name(entries: [Entry]) -> Map<Text, Variety> {
   var varieties = Map<Text, Variety>()
   for entry in entries {
     for name in parts.unaccented(entry.name) {

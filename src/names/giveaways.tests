@@ -1,5 +1,6 @@
 import ../calendar { Stage }
-import ../note
+import ../note { Note }
+import ../word { Word }
 
 fn giveaway_in(variety: Variety, stage: Word, measurement: Word) -> Word? {
   given = Design {
@@ -10,7 +11,7 @@ fn giveaway_in(variety: Variety, stage: Word, measurement: Word) -> Word? {
     stages: [Stage { name: stage, from: Moment.epoch(), measurements: ["height", measurement] }],
   }
 
-  in_stages(given)?.0
+  Word(try first_in(given)?.source.text())
 }
 
 test "a stage or a measurement may not name a variety, however it's spelled" {
@@ -118,7 +119,7 @@ fn is_named_in(variety: Variety, text: note.NoteText) -> Bool {
     notes: [Note { row: 1, column: 1, text: "Wet corner" }, Note { row: 1, column: 2, text }],
   }
 
-  in_notes(given) is not none
+  first_in(given) is not none
 }
 
 test is_named_in {

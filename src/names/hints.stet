@@ -3,10 +3,8 @@
 // Each variety's name has some clues. A text hints at the variety if any stretch of its characters,
 // even inside a longer word, is one of them.
 import unicode
-import ../calendar { Stage }
-import ../design { Entry, Variety }
-import ../note { Note }
-import ../word { Word }
+import ../design { Design, Entry, Variety }
+import ../sent { Leak, Sent }
 import ./parts
 
 // A shorter part of a name, such as "Red", is too often in a word by chance.
@@ -16,89 +14,52 @@ const min_part_size = 4
 // letters. Only those may be parted in any way, so "19-104" hints at "19104" but not at "KW 19104".
 type Clue = part(Text) | number(Text)
 
-// The name of a stage or a measurement, and a variety that it has a part of.
-pub data Hint { word: Word, variety: Variety }
-
-pub data NoteHint { note: Note, variety: Variety }
-
-spec fn is_sent(word: Word, stages: [Stage]) -> Bool {
-  any stage in stages { stage.name == word or stage.measurements.has(word) }
-}
-
 spec fn has_part_of(text: Str, variety: Variety) -> Bool {
   any stretch in stretches_of(text) { clues_to(variety).has(stretch) }
 }
 
-spec fn has_cause(hint: Hint, entries: [Entry]) -> Bool {
-  has_part_of(hint.word, hint.variety) and any entry in entries { entry.name == hint.variety }
+spec fn has_cause(hint: Leak, entries: [Entry]) -> Bool {
+  has_part_of(hint.source.text(), hint.variety)
+    and any entry in entries { entry.name == hint.variety }
 }
 
-pub fn in_stages(stages: [Stage], entries: [Entry]) -> List<Hint> {
-  claim result.all_distinct(hint => hint.word)
-  claim every hint in result { is_sent(hint.word, stages) and has_cause(hint, entries) }
-  claim every word: Word {
-    every entry in entries {
-      if is_sent(word, stages) and has_part_of(word, entry.name) {
-        any hint in result { hint.word == word }
+// Lists each text that hints at any of the trial's varieties, with one of them.
+pub fn all_in(given: Design) -> List<Leak> {
+  claim result.all_distinct(hint => hint.source)
+  claim every hint in result {
+    sent.is_sent(hint.source, given) and has_cause(hint, given.entries)
+  }
+
+  claim every source: Sent {
+    every entry in given.entries {
+      if sent.is_sent(source, given) and has_part_of(source.text(), entry.name) {
+        any hint in result { hint.source == source }
       }
     }
   }
 
-  varieties = varieties_by_clue(entries)
-  var found = List<Hint>()
-  words = words_sent(stages)
-  for at, word in words {
-    invariant every hint in found { words[..at].has(hint.word) and has_cause(hint, entries) }
-    invariant every earlier in words[..at] {
-      every entry in entries {
-        if has_part_of(earlier, entry.name) {
-          any hint in found { hint.word == earlier }
+  varieties = varieties_by_clue(given.entries)
+  var found = List<Leak>()
+  sources = sent.texts_of(given)
+  for at, source in sources {
+    invariant every hint in found {
+      sources[..at].has(hint.source) and has_cause(hint, given.entries)
+    }
+
+    invariant every earlier in sources[..at] {
+      every entry in given.entries {
+        if has_part_of(earlier.text(), entry.name) {
+          any hint in found { hint.source == earlier }
         }
       }
     }
 
-    if variety_in(word, varieties) is some(variety) { found.push(Hint { word, variety }) }
-  }
-
-  found
-}
-
-pub fn in_notes(notes: [Note], entries: [Entry]) -> List<NoteHint> {
-  claim every hint in result {
-    notes.has(hint.note)
-      and has_part_of(hint.note.text, hint.variety)
-      and any entry in entries { entry.name == hint.variety }
-  }
-
-  claim every note in notes {
-    every entry in entries {
-      if has_part_of(note.text, entry.name) {
-        any hint in result { hint.note == note }
-      }
+    if variety_in(source.text(), varieties) is some(variety) {
+      found.push(Leak { source, variety })
     }
   }
 
-  if notes.is_empty() { return [] }
-  varieties = varieties_by_clue(entries)
-  var found = List<NoteHint>()
-  for note in notes {
-    if variety_in(note.text, varieties) is some(variety) { found.push(NoteHint { note, variety }) }
-  }
-
   found
-}
-
-fn words_sent(stages: [Stage]) -> List<Word> {
-  claim result.all_distinct(word => word)
-  claim every word: Word { result.has(word) == is_sent(word, stages) }
-
-  var words = Set<Word>()
-  for stage in stages {
-    words.add(stage.name)
-    words.extend(stage.measurements)
-  }
-
-  words.keys()
 }
 
 fn varieties_by_clue(entries: [Entry]) -> Map<Clue, Variety> {
