@@ -2,8 +2,9 @@
 import error
 import unicode
 import server/config
-import ./design { Design, Duplicate }
+import ./design { Design }
 import ./layout { Layout }
+import ./names/duplicates { Duplicate }
 import ./names/giveaways
 import ./names/spelling
 import ./score { Book }
@@ -70,20 +71,20 @@ pub fn admit(given: Design) -> Trial uses nothing {
   claim if succeeds { result.layout.design == given and is_sound(result) }
 
   // These need only the file, so nobody waits for the search to hear of them.
-  check_plain_duplicates(given)
+  check_duplicates_even_if_sown(given)
   check_giveaways(given)
 
   laid_out = layout.derive(given) catch problem { fail refusal("{given.name}: {problem}") }
 
   // The first of these gives the layout's fingerprint, and the second needs its planted plots.
-  check_other_duplicates(laid_out)
+  check_duplicates_unless_sown(laid_out)
   Trial(laid_out) catch problem { fail refusal("{given.name}: {problem}") }
 }
 
-fn check_plain_duplicates(given: Design) {
+fn check_duplicates_even_if_sown(given: Design) {
   claim if succeeds { differs_beyond_case(given) }
 
-  if given.plain_duplicate() is some(Duplicate { first, again }) {
+  if duplicates.refused_even_if_sown(given.entries) is some(Duplicate { first, again }) {
     fail refusal("{given.name}: names a variety twice, as {first} and {again}: remove one")
   }
 }
@@ -98,11 +99,12 @@ fn check_giveaways(given: Design) {
   })
 }
 
-fn check_other_duplicates(laid_out: Layout) {
+fn check_duplicates_unless_sown(laid_out: Layout) {
   claim if succeeds and laid_out.design.sown is none { lists_each_variety_once(laid_out.design) }
 
   given = laid_out.design
-  if given.sown is none and given.duplicates().first() is some(duplicate) {
+  if given.sown is none
+      and duplicates.refused_unless_sown(given.entries).first() is some(duplicate) {
     fail refusal(
       "{given.name}: {duplicate}: remove one, or if the trial is already in the ground, set sown to {laid_out.fingerprint()}"
     )

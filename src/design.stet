@@ -3,7 +3,6 @@ import json { Json }
 import unicode
 import ./calendar { Calendar }
 import ./field { Row }
-import ./names/spelling
 import ./note { Note }
 import ./word { Word, is_one_line }
 
@@ -35,54 +34,4 @@ pub data Design is Json {
   stages: Calendar = [],
   notes: List<Note> = [],
   sown: Text? = none,  // the fingerprint of the layout that's in the ground
-}
-
-// Two entries' names for one variety.
-pub data Duplicate { first: Variety, again: Variety }
-
-pub Duplicate is Shown {
-  fn text(self) -> LogLine { "the entries {@first} and {@again} are one variety" }
-}
-
-// Pairs each later spelling of a variety with its first.
-pub fn Design.duplicates(self) -> List<Duplicate> { duplicates_by(@entries, spelling.key) }
-
-// Returns a pair that differs at most in case or encoding, if there is one. That's refused even in
-// a trial that's sown, so finding more here would stop trials that are in the ground.
-pub fn Design.plain_duplicate(self) -> Duplicate? {
-  duplicates_by(@entries, unicode.name_key).first()
-}
-
-// Pairs each later name that has a key with the first that does.
-fn duplicates_by(entries: [Entry], key_of: fn(Str) -> Text) -> List<Duplicate> {
-  claim every duplicate in result {
-    key_of(duplicate.first) == key_of(duplicate.again) and any later, entry in entries {
-      entry.name == duplicate.again
-        and any earlier in 0..later { entries[earlier].name == duplicate.first }
-    }
-  }
-
-  claim every later, entry in entries {
-    every earlier in 0..later {
-      if key_of(entries[earlier].name) == key_of(entry.name) {
-        any duplicate in result { duplicate.again == entry.name }
-      }
-    }
-  }
-
-  var firsts = Map<Text, Variety>(), found = List<Duplicate>()
-  for at, entry in entries {
-    invariant every earlier in 0..at { firsts.has(key_of(entries[earlier].name)) }
-    invariant every key, first in firsts {
-      key_of(first) == key and any earlier in 0..at { entries[earlier].name == first }
-    }
-
-    key = key_of(entry.name)
-    match firsts.get(key) {
-      some(first) => found.push(Duplicate { first, again: entry.name })
-      none => firsts[key] = entry.name
-    }
-  }
-
-  found
 }

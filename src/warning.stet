@@ -1,6 +1,8 @@
 // Every warning that the office can get about a trial that's served all the same.
-import ./design { Design, Duplicate, Entry, Height }
+import ./design { Design, Entry, Height }
+import ./names/duplicates { Duplicate }
 import ./names/hints
+import ./names/spelling
 import ./sent { Leak }
 import ./trial { Trial }
 import ./word { Word }
@@ -33,7 +35,30 @@ fn messages(given: Design) -> List<LogLine> {
 
 fn warnings_for(given: Design) -> List<Warning> {
   claim every duplicate: Duplicate {
-    result.has(:entered_twice(duplicate)) == given.duplicates().has(duplicate)
+    result.has(:entered_twice(duplicate))
+      == duplicates.refused_unless_sown(given.entries).has(duplicate)
+  }
+
+  // Each pair that's warned of is two entries for one variety, as `spelling.key` tells them.
+  claim every duplicate: Duplicate {
+    if result.has(:entered_twice(duplicate)) {
+      spelling.key(duplicate.first) == spelling.key(duplicate.again)
+        and any later, entry in given.entries {
+          entry.name == duplicate.again
+            and any earlier in 0..later { given.entries[earlier].name == duplicate.first }
+        }
+    }
+  }
+
+  // Each later spelling of a variety is warned of.
+  claim every later, entry in given.entries {
+    every earlier in 0..later {
+      if spelling.key(given.entries[earlier].name) == spelling.key(entry.name) {
+        any warning in result {
+          warning is :entered_twice(duplicate) and duplicate.again == entry.name
+        }
+      }
+    }
   }
 
   claim every hint: Leak {
@@ -44,7 +69,7 @@ fn warnings_for(given: Design) -> List<Warning> {
     result.count_of(:alone(entry)) == loners(given.entries).count_of(entry)
   }
 
-  given.duplicates().map(duplicate => Warning.entered_twice(duplicate))
+  duplicates.refused_unless_sown(given.entries).map(duplicate => Warning.entered_twice(duplicate))
     + hints.all_in(given).map(hint => Warning.hinted(hint))
     + loners(given.entries).map(entry => Warning.alone(entry))
 }
