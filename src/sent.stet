@@ -1,4 +1,5 @@
 // The texts in a trial's file that scorers are sent, and so that could give a variety away.
+import ./calendar { Stage }
 import ./design { Design, Variety }
 import ./note { Note }
 import ./word { Word }
@@ -16,9 +17,13 @@ pub fn Sent.text(self) -> Str {
 // A text, and a variety that it names or hints at.
 pub data Leak { source: Sent, variety: Variety }
 
+spec fn has_word(stages: [Stage], word: Word) -> Bool {
+  any stage in stages { stage.name == word or stage.measurements.has(word) }
+}
+
 pub spec fn is_sent(source: Sent, given: Design) -> Bool {
   match source {
-    :word(word) => any stage in given.stages { stage.name == word or stage.measurements.has(word) }
+    :word(word) => has_word(given.stages, word)
     :note(note) => given.notes.has(note)
   }
 }
@@ -28,12 +33,18 @@ pub fn texts_of(given: Design) -> List<Sent> {
   claim result.all_distinct(source => source)
   claim every source: Sent { result.has(source) == is_sent(source, given) }
 
-  var found = Set<Sent>()
-  for stage in given.stages {
-    found.add(:word(stage.name))
-    found.extend(stage.measurements.map(measurement => Sent.word(measurement)))
+  words_of(given.stages).keys().map(word => Sent.word(word))
+    + Set.of(given.notes).keys().map(note => Sent.note(note))
+}
+
+fn words_of(stages: [Stage]) -> Set<Word> {
+  claim every word: Word { result.has(word) == has_word(stages, word) }
+
+  var words = Set<Word>()
+  for stage in stages {
+    words.add(stage.name)
+    words.extend(stage.measurements)
   }
 
-  found.extend(given.notes.map(note => Sent.note(note)))
-  found.keys()
+  words
 }
