@@ -2,32 +2,40 @@
 import json { Json }
 import ./word { Word }
 
-// The limit keeps a reply within one Ethernet frame.
+// A stage's list as its file gives it, with any repeats. The limit keeps a reply within one
+// Ethernet frame.
 pub type Measurements = List<Word> where it.size <= 32, "can't have more than 32 measurements"
 
 // A stage lasts from `from` until the next one begins.
 pub data Stage is Json { name: Word, from: Moment, measurements: Measurements = [] }
-
-// A measurement that's listed twice has only one score, so it's due once, where it first appears.
-pub fn Stage.due(self) -> List<Word> {
-  claim result.all_distinct(measurement => measurement)
-  claim every measurement: Word { result.has(measurement) == @measurements.has(measurement) }
-
-  Set.of(@measurements).keys()
-}
 
 // One measurement at one stage, for which each plot gets a score.
 pub data Assessment { stage: Word, measurement: Word }
 
 pub fn Assessment.heading(self) -> Text { "{@stage}.{@measurement}" }
 
-pub fn Stage.assessments(self) -> List<Assessment> {
+// What each plot has to be scored for. Replies and the results all go by this. A measurement that's
+// listed twice has only one score, so it's due once, where it first appears.
+pub fn Stage.due(self) -> List<Assessment> {
+  claim result.all_distinct(assessment => assessment)
   claim every assessment: Assessment {
     result.has(assessment)
       == (assessment.stage == @name and @measurements.has(assessment.measurement))
   }
 
-  @measurements.map(measurement => Assessment { stage: @name, measurement })
+  var seen = Set<Str>(), found = List<Assessment>()
+  seen.reserve(@measurements.size)
+  found.reserve(@measurements.size)
+  for at, measurement in @measurements {
+    invariant every word: Word { seen.has(word) == @measurements[..at].has(word) }
+    invariant every assessment: Assessment {
+      found.has(assessment) == (assessment.stage == @name and seen.has(assessment.measurement))
+    }
+
+    if seen.add(measurement) { found.push(Assessment { stage: @name, measurement }) }
+  }
+
+  found
 }
 
 // Stages may be listed in any order.
@@ -40,7 +48,7 @@ pub data UnknownStage {}
 
 // Returns the stage that the handheld named, or else the one that the calendar gives for `now`,
 // which is none before the first.
-pub fn stage_for(stages: [Stage], named: Str?, now: Moment) -> Stage? fails UnknownStage {
+pub fn stage_for(stages: [Stage], named: Str?, now: Moment) -> read Stage? fails UnknownStage {
   claim fails == (named is some(name) and every stage in stages { stage.name != name })
   claim if succeeds and named is some(name) { result is some(stage) and stage.name == name }
   claim if succeeds and result is some(stage) { stages.has(stage) }
@@ -58,5 +66,6 @@ pub fn stage_for(stages: [Stage], named: Str?, now: Moment) -> Stage? fails Unkn
     return stages.first_where(stage => stage.name == name) else fail UnknownStage {}
   }
 
-  stages.filter(stage => stage.from <= now).max_by(stage => stage.from)
+  latest = try stages.max_by(stage => (stage.from <= now, stage.from))
+  if latest.from <= now { latest } else { none }
 }

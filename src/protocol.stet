@@ -2,12 +2,13 @@
 part proofs/protocol
 
 import ./access { Role }
-import ./calendar { Stage }
+import ./calendar { Assessment }
 import ./design { Variety }
 import ./field { Plot }
 import ./note { NoteText }
 import ./route { Direction }
 import ./score { Revision, Score, Value }
+import ./word { Word }
 
 pub data Request { trial: Text, role: Role, key: Text, action: Action }
 
@@ -34,7 +35,15 @@ pub data Label { block: Int, number: Int }
 
 pub fn Label.written(self) -> Text { "B{@block}-{@number.zero_pad(3)}" }
 
-pub data Stop { plot: Plot, label: Label, stage: Stage?, note: NoteText?, variety: Variety? }
+// Before the first stage, `stage` is none and nothing is due.
+pub data Stop {
+  plot: Plot,
+  label: Label,
+  stage: Word?,
+  due: List<Assessment>,
+  note: NoteText?,
+  variety: Variety?,
+}
 
 pub type Reply = plot(Stop) | end | saved | conflict(standing: Score?) | refused(Refusal)
 
@@ -127,11 +136,8 @@ pub fn Reply.line(self, id: u32) -> Text {
 
 // The variety comes last, because its name may have spaces.
 fn Stop.fields(self) -> Text {
-  task = match @stage {
-    some(stage) => "stage={stage.name} due={stage.due().join(",")}"
-    none => "stage= due="
-  }
-
+  measurements = @due.map(assessment => assessment.measurement[..])
+  task = "stage={@stage else ""} due={measurements.join(",")}"
   remark = if @note is some(text) { " note=\"{text}\"" } else { "" }
   blind = "plot={@plot.row},{@plot.column} label={@label.written()} {task}{remark}"
   if @variety is some(name) { "{blind} variety={name}" } else { blind }

@@ -20,28 +20,25 @@ pub fn print(given: Trial, book: Book) {
 fn columns(stages: [Stage], sheet: Sheet) -> List<Assessment> {
   claim result.all_distinct(assessment => assessment)
   claim every assessment: Assessment {
-    is_listed = any stage in stages { stage.assessments().has(assessment) }
+    is_listed = any stage in stages { stage.due().has(assessment) }
     result.has(assessment) == (is_listed or sheet.scores.has(assessment))
+  }
+
+  var found = Set.of(due_in(stages))
+  found.extend(sheet.scores.keys().sorted_by(assessment => assessment.heading()))
+  found.keys()
+}
+
+// Goes through the stages in the order that they begin.
+fn due_in(stages: [Stage]) -> List<Assessment> {
+  claim every assessment: Assessment {
+    result.has(assessment) == any stage in stages { stage.due().has(assessment) }
   }
 
   in_order = stages.sorted_by(stage => stage.from)
   prove every stage in stages { in_order.has(stage) }
 
-  var found = listed_in(in_order)
-  found.extend(sheet.scores.keys().sorted_by(assessment => assessment.heading()))
-  found.keys()
-}
-
-// It's a set because a stage may list a measurement twice.
-fn listed_in(stages: [Stage]) -> Set<Assessment> {
-  claim every assessment: Assessment {
-    result.has(assessment) == any stage in stages { stage.assessments().has(assessment) }
-  }
-
-  var found = Set<Assessment>()
-  for stage in stages { found.extend(stage.assessments()) }
-
-  found
+  in_order.flat_map(stage => stage.due())
 }
 
 fn headings(assessments: [Assessment]) -> List<Text> {
@@ -66,7 +63,7 @@ fn cells(given: Trial, sheet: Sheet, at: Size, assessments: [Assessment]) -> Lis
     }
   }
 
-  stop = given.stop_at(at, :manager, stage: none)
+  stop = given.stop_at(at, :manager, stage: none, due: [])
   described: List<Text> = [
     stop.label.written(),
     "{stop.label.block}",

@@ -39,8 +39,8 @@ pub fn Sheet.standing(self, assessment: Assessment, plot: Plot) -> Score? {
   (try @scores.get(assessment)).get(plot)
 }
 
-pub fn Sheet.lacks_any(self, assessments: [Assessment], plot: Plot) -> Bool {
-  assessments.any(assessment => @standing(assessment, plot) is none)
+pub fn Sheet.lacks(self, assessment: Assessment, plot: Plot) -> Bool {
+  @standing(assessment, plot) is none
 }
 
 // Scores are only of use beside the layout that they were given in.

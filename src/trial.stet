@@ -1,6 +1,6 @@
 // A trial that's being served, and what it tells a handheld.
 import ./access { Role }
-import ./calendar { Assessment, Measurements, Stage }
+import ./calendar { Assessment, Stage }
 import ./field { Plot }
 import ./layout { Layout }
 import ./note { NoteText }
@@ -52,7 +52,9 @@ pub fn Trial.next(self, step: Step, role: Role, now: Moment) -> Reply {
     @route.next(step.from, step.direction) is some(at)
       and stop.plot == @route.plots[at]
       and stop.label.number == at + 1
-      and stop.stage == calendar.stage_for(@layout.design.stages, step.stage, now)
+      and calendar.stage_for(@layout.design.stages, step.stage, now) returns stage
+      and stop.stage == stage?.name
+      and stop.due == (stage?.due() else [])
   }
 
   // A plot comes with its own note, and with no other.
@@ -81,7 +83,7 @@ pub fn Trial.next(self, step: Step, role: Role, now: Moment) -> Reply {
   }
 
   next = @route.next(step.from, step.direction) catch _ { return :refused(:not_planted) }
-  :plot(@stop_at(next else return :end, role, stage))
+  :plot(@stop_at(next else return :end, role, stage?.name, stage?.due() else []))
 }
 
 spec fn is_lacking(sheet: Sheet, stage: Stage, measurement: Word, plot: Plot) -> Bool {
@@ -103,12 +105,12 @@ pub fn Trial.missed(self, step: Step, role: Role, sheet: Sheet, now: Moment) -> 
   claim if result is :plot(stop) {
     calendar.stage_for(@layout.design.stages, step.stage, now) returns some(stage)
       and lacks_a_score(sheet, stage, stop.plot)
-      and stop.stage is some(told)
-      and told.name == stage.name
-      and told.measurements
-        == stage.measurements.filter(due => is_lacking(sheet, stage, due, stop.plot))
+      and stop.stage == stage.name
+      and stop.due
+        == stage.due().filter(due => is_lacking(sheet, stage, due.measurement, stop.plot))
       and any at in 0..@route.plots.size {
-        @route.is_ahead(at, step.from, step.direction) and stop == @stop_at(at, role, stop.stage)
+        @route.is_ahead(at, step.from, step.direction)
+          and stop == @stop_at(at, role, stop.stage, stop.due)
       }
   }
 
@@ -130,32 +132,42 @@ pub fn Trial.missed(self, step: Step, role: Role, sheet: Sheet, now: Moment) -> 
     return :refused(:unknown_stage)
   }
 
-  next = next_lacking(@route, step, stage, sheet) catch _ { return :refused(:not_planted) }
-  (some(at), some(current)) = (next, stage) else return :end
-  :plot(@stop_at(at, role, still_due(current, sheet, @route.plots[at])))
+  var due = stage?.due() else []
+  next = next_lacking(@route, step, due, sheet) catch _ { return :refused(:not_planted) }
+  at = next else return :end
+  plot = @route.plots[at]
+  if stage is some(current) {
+    proof filter_same(
+      due,
+      assessment => sheet.lacks(assessment, plot),
+      assessment => is_lacking(sheet, current, assessment.measurement, plot),
+    )
+  }
+
+  due.retain(assessment => sheet.lacks(assessment, plot))
+  :plot(@stop_at(at, role, stage?.name, due))
 }
 
-fn next_lacking(walked: Route, step: Step, stage: Stage?, sheet: Sheet) -> Size? {
-  due = stage?.assessments() else []
-  walked.next_where(step.from, step.direction, plot => sheet.lacks_any(due, plot))
-}
-
-// Returns the stage with just the measurements that the plot has no score for.
-fn still_due(stage: Stage, sheet: Sheet, plot: Plot) -> Stage {
-  lacking = stage.measurements.filter(measurement => {
-    sheet.standing(Assessment { stage: stage.name, measurement }, plot) is none
+fn next_lacking(walked: Route, step: Step, due: [Assessment], sheet: Sheet) -> Size? {
+  walked.next_where(step.from, step.direction, plot => {
+    due.any(assessment => sheet.lacks(assessment, plot))
   })
-
-  Stage { ..stage, measurements: Measurements(lacking) }
 }
 
 // What someone in that role is told of the plot at position `at` of the walk.
-pub fn Trial.stop_at(self, at: Size, role: Role, take stage: Stage?) -> Stop {
+pub fn Trial.stop_at(
+  self,
+  at: Size,
+  role: Role,
+  take stage: Word?,
+  take due: List<Assessment>,
+) -> Stop {
   planting = @layout.plantings[at]
   Stop {
     plot: planting.plot,
     label: Label { block: planting.block + 1, number: at + 1 },
     stage,
+    due,
     note: @notes.get(planting.plot),
     variety: match role {
       :scorer => none
