@@ -1,60 +1,24 @@
 #!/usr/bin/env python3
 """Adds notes to a scored trial of 20,000 plots on the built server, and checks that nothing else changes."""
-import os
+import itertools
 import random
-import socket
-import subprocess
 from concurrent.futures import ThreadPoolExecutor
 
-from server import KEYS, PORT, serving
+from handheld import Handheld, walk
+from server import results, serving
+from trials import LARGE_FIELD, MEASUREMENTS, MIXED_HEIGHTS, NAME, as_sown, longest_names
 
-NAME, STAGE = "L" * 32, "s" * 32
-MEASUREMENTS = [f"m{n}".ljust(32, "_") for n in range(32)]
-SCORES = ["--scores", "scores"]
+TRIAL = longest_names(MIXED_HEIGHTS, LARGE_FIELD)
+FILE, SCORES = f"{NAME}.json", ["--scores", "scores"]
 MAX_ID = 2**32 - 1
-MAX_REPLY_SIZE = 1400
 WALKS = [("NEXT", "forward", "manager"), ("MISSED", "backward", "scorer")]
 
-TRIAL = {
-    "name": NAME,
-    "seed": "s" * 16,
-    "entries": [
-        {"name": f"variety {n} ".ljust(100, "x"), "height": height}
-        for n, height in enumerate(["tall", "medium", "medium", "medium", "short"] * 1000)
-    ],
-    "field": ["." * 200] * 100,
-    "stages": [{"name": STAGE, "from": "2000-01-01T00:00:00Z", "measurements": MEASUREMENTS}],
-}
 
-
-def ask(request):
-    with socket.socket(socket.AF_INET, socket.SOCK_DGRAM) as handheld:
-        handheld.settimeout(20)
-        handheld.sendto(request.encode(), ("127.0.0.1", PORT))
-        reply = handheld.recv(65536)
-    assert len(reply) <= MAX_REPLY_SIZE, reply
-    return reply.decode().removesuffix("\n")
-
-
-def walk(verb, direction, role):
-    """Returns each plot with its reply."""
-    stops, plot = [], "start"
-    for _ in range(20_001):
-        reply = ask(f"{verb} {MAX_ID} {NAME} {plot} {direction} {role} {KEYS[role]}")
-        if reply == f"END {MAX_ID}":
-            return stops
-        plot = reply.split(" ")[2].removeprefix("plot=")
-        stops.append((plot, reply))
-    raise AssertionError("the walk didn't end")
-
-
-def walks():
+def walks(trial):
+    """Returns each plot of each walk with its reply, which the largest id makes as long as it can be."""
     with ThreadPoolExecutor(len(WALKS)) as handhelds:
-        return list(handhelds.map(lambda how: walk(*how), WALKS))
-
-
-def results():
-    return subprocess.check_output([os.environ["PROGRAM"], "--results", *SCORES, f"{NAME}.json"])
+        walked = handhelds.map(lambda how: walk(trial, *how, ids=itertools.repeat(MAX_ID)), WALKS)
+        return [[(stop.plot, stop.reply.removesuffix("\n")) for stop in stops] for stops in walked]
 
 
 def with_note(reply, text):
@@ -64,13 +28,13 @@ def with_note(reply, text):
 
 def main():
     with serving([TRIAL]) as [line]:
-        trial = {**TRIAL, "sown": line.strip().split("fingerprint=")[1]}
+        trial = as_sown(TRIAL, line)
 
-    with serving([trial], options=SCORES):
+    with serving([trial], options=SCORES), Handheld() as scorer:
         for plot, measurements in [("1,2", MEASUREMENTS), ("1,3", MEASUREMENTS[:1])]:
             for measurement in measurements:
-                assert ask(f"SCORE 1 {NAME} {plot} scorer {KEYS['scorer']} {STAGE} {measurement} 1 5") == "SAVED 1"
-        plain_walks, plain_results = walks(), results()
+                scorer.save(plot, measurement, 5)
+        plain_walks, plain_results = walks(trial), results(FILE, SCORES)
     assert list(map(len, plain_walks)) == [20_000, 19_999]
 
     # Each plot off the diagonal has a note of its own, of 100 bytes.
@@ -83,9 +47,10 @@ def main():
     random.Random(1).shuffle(notes)
     texts = {f"{note['row']},{note['column']}": note["text"] for note in notes}
 
-    with serving([{**trial, "notes": notes}], options=SCORES) as lines:
-        assert lines == [line] and results() == plain_results
-        for stops, plain_stops in zip(walks(), plain_walks):
+    annotated = {**trial, "notes": notes}
+    with serving([annotated], options=SCORES) as lines:
+        assert lines == [line] and results(FILE, SCORES) == plain_results
+        for stops, plain_stops in zip(walks(annotated), plain_walks):
             assert stops == [(plot, with_note(reply, texts.get(plot))) for plot, reply in plain_stops]
 
 

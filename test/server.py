@@ -7,13 +7,26 @@ from pathlib import Path
 
 PORT = int(os.environ["PORT"])
 KEYS = {"scorer": "s" * 16, "manager": "m" * 128}
+LISTEN = ["--listen", f"127.0.0.1:{PORT}"]
+WITH_KEYS = {**os.environ, "SCORER_KEY": KEYS["scorer"], "MANAGER_KEY": KEYS["manager"]}
+
+
+def run(arguments, env=None):
+    """Runs the program to its end."""
+    return subprocess.run([os.environ["PROGRAM"], *arguments], env=env, capture_output=True, text=True, timeout=60)
+
+
+def results(file, options):
+    ended = run(["--results", *options, file])
+    assert ended.returncode == 0, ended.stderr
+    return ended.stdout
 
 
 def start(files, options=(), log=None):
     """Returns the server once it's listening, and the line that it printed for each trial."""
     server = subprocess.Popen(
-        [os.environ["PROGRAM"], "--listen", f"127.0.0.1:{PORT}", *options, *files],
-        env={**os.environ, "SCORER_KEY": KEYS["scorer"], "MANAGER_KEY": KEYS["manager"]},
+        [os.environ["PROGRAM"], *LISTEN, *options, *files],
+        env=WITH_KEYS,
         stdout=subprocess.PIPE,
         stderr=log,
         text=True,

@@ -5,12 +5,8 @@ If this fails, the change would move the varieties of trials that are already so
 and don't update a fingerprint. Each case was picked because it depends on the part of the search
 that its name gives, which most trials don't.
 """
-import json
-from pathlib import Path
-
 from server import serving
-
-EXAMPLE = Path(__file__).resolve().parent.parent / "examples" / "wheat.json"
+from trials import EXAMPLE
 
 
 def trial_of(name, counts, field, blocks, seed, prefix="Entry"):
@@ -44,7 +40,7 @@ PINNED = [
     ("46fc6e161430fad2", trial_of("tries-per-slot-no-lower", (372, 56, 372), rectangle(36, 89), 4, seed=6)),
     ("220a9de8ba1f2fbb", trial_of("tries-per-slot-no-higher", (95, 10, 95), rectangle(25, 33), 4, seed=82)),
     ("6a39cb82760dd6f5", trial_of("longest-odds", (95, 10, 95), rectangle(24, 35), 4, seed=95)),
-    ("8242c079b874316e", json.loads(EXAMPLE.read_text())),
+    ("8242c079b874316e", EXAMPLE),
 ]
 
 

@@ -1,25 +1,15 @@
 #!/usr/bin/env python3
 """Walks whole trials on the built server over real UDP, and checks the rules from its replies."""
-import json
 import random
-import socket
 from concurrent.futures import ThreadPoolExecutor
-from pathlib import Path
 
-from server import KEYS, PORT, serving
-
-EXAMPLE = Path(__file__).resolve().parent.parent / "examples" / "wheat.json"
-MAX_REPLY_SIZE = 1400
+from handheld import walk
+from server import serving
+from trials import EXAMPLE, LARGE_FIELD, MIXED_HEIGHTS, NAME, longest_names
 
 
 def trial_of(name, heights, field, **more):
-    entries = [{"name": f"variety {n} ".ljust(100, "x"), "height": h} for n, h in enumerate(heights)]
-    stage = {
-        "name": "s" * 32,
-        "from": "2000-01-01T00:00:00Z",
-        "measurements": [f"m{n}".ljust(32, "_") for n in range(32)],
-    }
-    return dict(name=name, seed=name * 16, entries=entries, field=field, stages=[stage], **more)
+    return longest_names(heights, field, name, seed=name * 16, **more)
 
 
 def ragged_trial(number):
@@ -29,24 +19,8 @@ def ragged_trial(number):
     return trial_of(f"ragged{number}", heights, field)
 
 
-def walk(trial, direction, role):
-    """Returns the fields of each reply, from one end of the field to the other."""
-    stops, plot = [], "start"
-    with socket.socket(socket.AF_INET, socket.SOCK_DGRAM) as handheld:
-        handheld.connect(("127.0.0.1", PORT))
-        handheld.settimeout(20)
-        for step in range(sum(map(len, trial["field"])) + 1):
-            handheld.send(f"NEXT {step} {trial['name']} {plot} {direction} {role} {KEYS[role]}".encode())
-            reply = handheld.recv(65536).decode()
-            if reply == f"END {step}\n":
-                return stops
-            assert reply.startswith(f"PLOT {step} ") and len(reply) <= MAX_REPLY_SIZE, reply
-            blind, _, variety = reply.rstrip("\n").partition(" variety=")
-            stop = dict(field.split("=") for field in blind.split(" ")[2:])
-            assert list(stop) == ["plot", "label", "stage", "due"], reply
-            stops.append((stop["plot"], stop["label"], variety))
-            plot = stop["plot"]
-    raise AssertionError("the walk didn't end")
+def stops_of(trial, direction, role):
+    return [(stop.plot, stop.label, stop.variety) for stop in walk(trial, "NEXT", direction, role)]
 
 
 def serpentine(field):
@@ -67,10 +41,10 @@ def check_stretches(trial, stops):
 
 
 def check(trial):
-    stops = walk(trial, "forward", "manager")
+    stops = stops_of(trial, "forward", "manager")
     blind = [(plot, label, "") for plot, label, _ in stops]
-    assert walk(trial, "forward", "scorer") == blind
-    assert walk(trial, "backward", "scorer") == blind[::-1]
+    assert stops_of(trial, "forward", "scorer") == blind
+    assert stops_of(trial, "backward", "scorer") == blind[::-1]
     assert len({plot for plot, _, _ in stops}) == len({label for _, label, _ in stops}) == len(stops)
     check_stretches(trial, stops)
 
@@ -90,11 +64,10 @@ def check(trial):
 
 def main():
     # The large trial has 20,000 plots, and every name is as long as it may be.
-    mixed = ["tall", "medium", "medium", "medium", "short"] * 1000
     trials = [
-        trial_of("L" * 32, mixed, ["." * 200] * 100, blocks=4),
+        trial_of(NAME, MIXED_HEIGHTS, LARGE_FIELD, blocks=4),
         trial_of("gaps", ["tall", "short"] * 19 + ["tall", "medium"], ["." * 16] * 14, blocks=4),
-        json.loads(EXAMPLE.read_text()),
+        EXAMPLE,
         *map(ragged_trial, range(20)),
     ]
     with serving(trials), ThreadPoolExecutor(len(trials)) as handhelds:

@@ -5,6 +5,7 @@ import string
 from pathlib import Path
 
 from server import serving
+from trials import LARGE_FIELD
 
 # This is what the trial's fingerprint was before a second spelling was refused.
 SOWN = "d687e38c4556427b"
@@ -21,7 +22,7 @@ def main():
         {"name": f"stage-{n}", "from": f"{2000 + n}-01-01T00:00:00Z", "measurements": words[32 * n : 32 * n + 32]}
         for n in range(100)
     ]
-    trial = dict(name="large", seed="s" * 16, entries=entries, field=["." * 200] * 100, stages=stages, sown=SOWN)
+    trial = dict(name="large", seed="s" * 16, entries=entries, field=LARGE_FIELD, stages=stages, sown=SOWN)
 
     with open("log", "w") as log, serving([trial], log):
         lines = Path("log").read_text(encoding="utf-8").splitlines()
