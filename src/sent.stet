@@ -8,6 +8,10 @@ import ./word { Word }
 pub type Sent = word(Word) | note(Note)
 
 pub fn Sent.text(self) -> Str {
+  // The claims about hints rest on this.
+  claim if self is :word(word) { result == word }
+  claim if self is :note(note) { result == note.text }
+
   match self {
     :word(word) => word
     :note(note) => note.text
