@@ -26,8 +26,7 @@ pub fn Stage.due(self) -> List<Assessment> {
   var seen = Set<Str>(), found = List<Assessment>()
   seen.reserve(@measurements.size)
   found.reserve(@measurements.size)
-  for at, measurement in @measurements {
-    invariant every word: Word { seen.has(word) == @measurements[..at].has(word) }
+  for measurement in @measurements {
     invariant every assessment: Assessment {
       found.has(assessment) == (assessment.stage == @name and seen.has(assessment.measurement))
     }

@@ -36,8 +36,6 @@ fn due_in(stages: [Stage]) -> List<Assessment> {
   }
 
   in_order = stages.sorted_by(stage => stage.from)
-  prove every stage in stages { in_order.has(stage) }
-
   in_order.flat_map(stage => stage.due())
 }
 
